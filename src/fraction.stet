@@ -1,0 +1,65 @@
+// Exact positions in a bar.
+
+// A position from 0, the start of a bar, to 1, its end. It's always in lowest terms, so that `==`
+// compares positions.
+pub type Fraction { pub readonly numerator: Int, pub readonly denominator: Int }
+  where 0 <= numerator <= denominator and denominator >= 1
+
+pub Fraction is Shown {
+  fn text(self) -> Text {
+    if @denominator == 1 { "{@numerator}" } else { "{@numerator}/{@denominator}" }
+  }
+}
+
+pub fn Fraction.new(numerator: Int, denominator: Int) -> Fraction {
+  require 0 <= numerator <= denominator, denominator >= 1
+  claim result.numerator * denominator == numerator * result.denominator
+
+  common = numerator.gcd(denominator)
+  Fraction { numerator: numerator / common, denominator: denominator / common }
+}
+
+// Reads "3/4", "0" or "1".
+pub fn parse(text: Str) -> Fraction? {
+  (above, below) = text.cut('/')
+  numerator = try Int.of(try above.parse_digits(10))
+  denominator = try Int.of(try (below else "1").parse_digits(10))
+  if denominator == 0 or numerator > denominator { return none }
+  Fraction(numerator, denominator)
+}
+
+pub fn Fraction.is_before(self, other: Fraction) -> Bool {
+  claim result == (@numerator * other.denominator < other.numerator * @denominator)
+
+  i128(@numerator) * other.denominator < i128(other.numerator) * @denominator
+}
+
+// A part of a bar, which includes `start` and stops just short of `end`.
+pub data Span { start: Fraction, end: Fraction } where start.is_before(end)
+
+pub const whole_bar = Span { start: Fraction(0, 1), end: Fraction(1, 1) }
+
+pub fn Span.has(self, time: Fraction) -> Bool {
+  not time.is_before(@start) and time.is_before(@end)
+}
+
+// Divides the span into `steps` equal parts, and returns where the one at `index` begins. Returns
+// none, and never a rounded time, if the arithmetic needs more than 64 bits.
+pub fn Span.step(self, index: Int, steps: Int) -> Fraction? {
+  require 0 <= index < steps
+  spec scale = @start.denominator * @end.denominator
+  spec start = @start.numerator * @end.denominator
+  spec end = @end.numerator * @start.denominator
+  claim (result is none) == (scale * steps > Int.max_value())
+
+  // The time is start + (end - start) * index / steps, where the ends are over `scale`.
+  claim if result is some(time) {
+    time.numerator * (scale * steps) == (start * steps + (end - start) * index) * time.denominator
+  }
+
+  common = try @start.denominator.checked_mul(@end.denominator)
+  denominator = try common.checked_mul(steps)
+  from = @start.numerator * @end.denominator
+  to = @end.numerator * @start.denominator
+  Fraction(from * steps + (to - from) * index, denominator)
+}
