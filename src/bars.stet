@@ -1,0 +1,24 @@
+// What's played in one bar, however it was typed.
+import ./fraction { Fraction }
+
+pub data Hit { time: Fraction, instrument: Text, mark: Char }
+
+// All the hits at one time, in order of their instruments' names.
+pub data Instant { time: Fraction, hits: List<Hit> }
+
+// Bars that have the same hits are equal, since there's only one way to store those hits.
+pub type Bar { pub readonly instants: List<Instant> }
+  where every i in 1..instants.size { instants[i - 1].time.is_before(instants[i].time) }
+
+// Lines up hits that come in any order.
+pub fn Bar.new(hits: [Hit]) -> Bar {
+  var instants = List<Instant>()
+  for time, together in hits.group_by(hit => hit.time) {
+    instants.push(Instant { time, hits: together.sorted_by(hit => hit.instrument[..]) })
+  }
+
+  instants.sort_with((a, b) => a.time.is_before(b.time))
+  Bar { instants }
+}
+
+pub fn Bar.hits(self) -> List<Hit> { @instants.flat_map(instant => instant.hits) }

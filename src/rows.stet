@@ -1,0 +1,59 @@
+// Reads a block of rows, such as `snare |. x . x|`, into bars.
+import ./bars { Bar, Hit }
+import ./fraction { Span }
+import ./source { Line }
+
+data Row { instrument: Text, bars: List<List<Hit>> }
+
+pub fn is_row(line: Line) -> Bool { line.text.has('|') }
+
+// The steps between two bar lines divide `span` equally. Spaces don't count.
+fn read_steps(line: Line, instrument: Str, text: Str, span: Span) -> List<Hit> {
+  steps = text.char_list().filter(c => not c.is_space())
+  if steps.is_empty() {
+    fail line.mistake("a bar has no steps: write |.| for a silent one")
+  }
+
+  var hits = List<Hit>()
+  for index, mark in steps {
+    if mark is '.' | '-' { continue }
+    if mark is not 'a'..='z' | 'A'..='Z' {
+      fail line.mistake("'{mark}' isn't a step: use a letter for a hit, and . or - for a rest")
+    }
+
+    time = span.step(index, steps.size)
+      else fail line.mistake("these steps are too fine for a fraction of 64-bit numbers")
+    hits.push(Hit { time, instrument, mark })
+  }
+
+  hits
+}
+
+fn read_row(line: Line, span: Span) -> Row {
+  (name, rest) = line.text.cut('|')
+  instrument = line.read_name(name)
+  inside = rest?.strip_suffix("|") else fail line.mistake("a row has to end with |")
+  Row { instrument, bars: inside.split('|').map(text => read_steps(line, instrument, text, span)) }
+}
+
+// Lines up rows that are played together. A block with no rows is one silent bar.
+pub fn read_block(lines: [Line], span: Span) -> List<Bar> {
+  var rows = List<Row>(), instruments = Set<Text>()
+  for line in lines {
+    row = read_row(line, span)
+    if instruments.has(row.instrument) {
+      fail line.mistake("{row.instrument} already has a row in this block")
+    }
+
+    if rows.first() is some(top) and top.bars.size != row.bars.size {
+      count = row.bars.size.with_noun("bar", "bars")
+      fail line.mistake("this row has {count}, but the one above has {top.bars.size}")
+    }
+
+    instruments.add(row.instrument)
+    rows.push(row)
+  }
+
+  top = rows.first() else return [Bar([])]
+  List.filled_by(top.bars.size, index => Bar(rows.flat_map(row => row.bars[index])))
+}

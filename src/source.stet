@@ -1,0 +1,51 @@
+// What songs and kits have in common: numbered lines, comments, names and mistakes.
+import unicode
+
+pub data Mistake { line: Int, message: Text }
+
+// `text` has no comment, and no space at either end.
+pub data Line { number: Int, text: Text }
+
+pub fn Line.mistake(self, message: Str) -> Mistake { Mistake { line: @number, message } }
+
+// Keeps blank lines, since they end a block of rows, and drops those that only have a comment.
+pub fn lines(input: [u8]) -> List<Line> {
+  var kept = List<Line>(), number = 0
+  for bytes in (input.strip_prefix("\u{feff}") else input).split('\n') {
+    number += 1
+    text = bytes.utf8() else fail Mistake { line: number, message: "the line isn't UTF-8" }
+    (content, comment) = text.cut('#')
+    if comment is none or not content.is_blank() {
+      kept.push(Line { number, text: content.trim() })
+    }
+  }
+
+  kept
+}
+
+fn is_name_char(c: Char) -> Bool {
+  c is 'a'..='z' | 'A'..='Z' | '0'..='9' | '_' | '-' or (Int(c) > 127 and unicode.is_printable(c))
+}
+
+// Reads the name of an instrument, a pattern or a fill.
+pub fn Line.read_name(self, text: Str) -> Text {
+  name = text.trim()
+  if name.is_empty() { fail @mistake("a name is missing") }
+  if not name.char_list().all(is_name_char) {
+    fail @mistake("'{name}' isn't a name: use one word of letters, digits, - and _")
+  }
+
+  name
+}
+
+test "lines keep their numbers, and lose their comments" {
+  expect lines("\u{feff}a # one\r\n  # two\r\n\r\n b")
+    == [Line { number: 1, text: "a" }, Line { number: 3, text: "" }, Line { number: 4, text: "b" }]
+  expect lines(['a', '\n', 0xff]) fails Mistake { line: 2, .. }
+}
+
+test "a name is one word, in any language" {
+  line = Line { number: 7, text: "" }
+  expect line.read_name(" große_Trommel-2 ") == "große_Trommel-2"
+  expect line.read_name(each("", "floor tom", "a+b", "a\u{1b}")) fails Mistake { line: 7, .. }
+}
