@@ -1,0 +1,33 @@
+// These tests run the real main on a simulated machine.
+import server/scenarios { CommandResult, run_command }
+
+fn with_tool(scene: fn()) {
+  scenarios.run(
+    main,
+    autostart: false,
+    files: [("song", "tom |xxx|\nkick |X.x.|\n\ntom |.|.x|\n"), ("bad", "tom |x|\nkick |x?|\n")],
+    scene,
+  )
+}
+
+fn refusal(message: Str) -> CommandResult {
+  CommandResult { exit_code: 2, stderr: "drumgrid: {message}\n" }
+}
+
+test "hits lists every hit in order" with scenarios {
+  with_tool(() => {
+    expect run_command("hits song") == CommandResult {
+      stdout: "1 0 kick X\n1 0 tom x\n1 1/3 tom x\n1 1/2 kick x\n1 2/3 tom x\n3 1/2 tom x\n",
+    }
+
+    expect run_command("hits -", input: "a |.x|") == CommandResult { stdout: "1 1/2 a x\n" }
+  })
+}
+
+test "a song that can't be read is refused" with scenarios {
+  with_tool(() => {
+    expect run_command("hits gone") == refusal("gone: no such file or folder")
+    expect run_command("hits bad")
+      == refusal("bad:2: '?' isn't a step: use a letter for a hit, and . or - for a rest")
+  })
+}
