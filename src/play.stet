@@ -1,0 +1,78 @@
+// Reads what follows `play`, such as `intro (groove x3 turn) x2`. A song's play lines are read as
+// one, so a group may go on over several of them.
+import ./form { Part }
+import ./source { Line, Mistake }
+
+// A place in the form: how many parts come before it, and how many bars they play.
+data Place { parts: Int, bars: Int }
+data Group { start: Place, line: Int }
+
+type Reader {
+  parts: List<Part> = [],
+  bars: Int = 0,
+  open_groups: List<Group> = [],
+  phrase: Place? = none,  // The start of what a count would repeat.
+}
+
+pub fn is_count(word: Str) -> Bool {
+  word.strip_prefix("x") is some(digits)
+    and not digits.is_empty()
+    and digits.bytes.all(byte => byte.is_digit())
+}
+
+fn too_many_bars(line: Line) -> Mistake { line.mistake("the song has too many bars to count") }
+
+fn Reader.here(self) -> Place { Place { parts: @parts.size, bars: @bars } }
+
+fn Reader.add_bars(edit self, line: Line, numbers: [Int]) {
+  @phrase = @here()
+  @bars = Size.of(@bars + numbers.size) else fail too_many_bars(line)
+  for number in numbers { @parts.push(:bar(number)) }
+}
+
+fn Reader.open_group(edit self, line: Line) {
+  @open_groups.push(Group { start: @here(), line: line.number })
+  @phrase = none
+}
+
+fn Reader.close_group(edit self, line: Line) {
+  group = @open_groups.pop() else fail line.mistake("this ) has no ( before it")
+  if group.start == @here() { fail line.mistake("there's nothing between ( and )") }
+  @phrase = group.start
+}
+
+fn Reader.repeat_phrase(edit self, line: Line, count: Str) {
+  start = @phrase else fail line.mistake("{count} has nothing before it to repeat")
+  times = count[1..].to_int() else fail too_many_bars(line)
+  if times < 1 { fail line.mistake("a repeat has to be x1 or more") }
+  @bars = Size.of(start.bars + i128(@bars - start.bars) * times) else fail too_many_bars(line)
+
+  // Each level of nesting at least doubles the bars, so counting them also keeps the form shallow.
+  if times > 1 {
+    body = @parts.split_off(start.parts)
+    @parts.push(:repeat(body, times))
+  }
+}
+
+// `look_up` returns the numbers of the bars that a word stands for. It's called in playing order.
+pub fn read(lines: [Line], look_up: fn(Line, Str) -> List<Int> fails Mistake) -> List<Part> {
+  var reader = Reader {}
+  for line in lines {
+    if line.text.is_empty() { fail line.mistake("there's nothing after play") }
+    spaced = line.text.replace("(", " ( ").replace(")", " ) ")
+    for word in spaced.words() {
+      match word {
+        "(" => reader.open_group(line)
+        ")" => reader.close_group(line)
+        _ if is_count(word) => reader.repeat_phrase(line, word)
+        else => reader.add_bars(line, look_up(line, word))
+      }
+    }
+  }
+
+  if reader.open_groups.last() is some(group) {
+    fail Mistake { line: group.line, message: "this ( is never closed" }
+  }
+
+  reader.parts
+}

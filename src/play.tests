@@ -1,0 +1,31 @@
+// Each word stands for one bar for each of its digits.
+fn order(text: Str) -> List<Int> {
+  form.expand(read(source.lines(text), (_, word) => word.bytes.map(digit => Int(digit - '0'))))
+}
+
+test "a count repeats the word or the group before it" {
+  expect order("1 2 x3 4") == [1, 2, 2, 2, 4]
+  expect order("12 x2") == [1, 2, 1, 2]
+  expect order("0 (1 x2 2)x2") == [0, 1, 1, 2, 1, 1, 2]
+  expect order("(1\n2) x2 x1 x2") == [1, 2, 1, 2, 1, 2, 1, 2]
+}
+
+test "deep groups don't overflow the stack" {
+  expect order("(".repeat(100_000) + "1" + ") x1".repeat(100_000)) == [1]
+}
+
+table Wrong | text: Str                   | message: Str {
+  empty     | ""                          | "there's nothing after play"
+  unopened  | "1)"                        | "this ) has no ( before it"
+  unclosed  | "(1 (2)\n3"                 | "this ( is never closed"
+  hollow    | "() x2"                     | "there's nothing between ( and )"
+  early     | "(x2 1)"                    | "x2 has nothing before it to repeat"
+  zero      | "1 x0"                      | "a repeat has to be x1 or more"
+  huge      | "1 x99999999999999999999"   | "the song has too many bars to count"
+  product   | "1 x9999999999 x9999999999" | "the song has too many bars to count"
+}
+
+test "a wrong play line is refused" {
+  wrong = each(Wrong.all)
+  expect order("1\n{wrong.text}") fails Mistake { line: 2, message: wrong.message }
+}
