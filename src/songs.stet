@@ -1,6 +1,8 @@
 // Reads a song's text, and works out which bars are played.
 import ./bars { Bar }
+import ./form
 import ./fraction
+import ./play
 import ./rows
 import ./source { Line }
 
@@ -16,21 +18,92 @@ fn BarNumbers.number(edit self, bar: Bar) -> Int {
   @numbers.get_or_insert(bar, next)
 }
 
-// Splits the lines into blocks of rows. A blank line ends a block.
-fn blocks(lines: [Line]) -> List<[Line]> {
-  lines.split_where(line => line.text.is_empty()).filter(block => not block.is_empty())
-}
+// Rows that are played together, with the line that names them, less its keyword.
+type Block { heading: Heading, rows: List<Line> = [] }
+type Heading = unnamed | pattern(Line)
 
-pub fn read(input: [u8]) -> Song {
-  var played = BarNumbers {}, order = List<Int>()
-  lines = source.lines(input)
-  for block in blocks(lines) {
-    if block.first_where(line => not rows.is_row(line)) is some(line) {
-      fail line.mistake("expected a row, such as snare |. x . x|")
+// A song's lines, sorted by what they're for.
+type Sheet { blocks: List<Block> = [], play_lines: List<Line> = [] }
+
+fn Sheet.new(lines: [Line]) -> Sheet {
+  var sheet = Sheet {}, in_block = false
+  for line in lines {
+    if rows.is_row(line) {
+      if not in_block { sheet.blocks.push(Block { heading: :unnamed }) }
+      sheet.blocks[sheet.blocks.size - 1].rows.push(line)
+      in_block = true
+      continue
     }
 
-    for bar in rows.read_block(block, fraction.whole_bar) { order.push(played.number(bar)) }
+    keyword = line.text.words().first() else ""
+    rest = Line { number: line.number, text: line.text.trim_prefix(keyword).trim() }
+    in_block = keyword == "pattern"
+    match keyword {
+      "" => {}
+      "pattern" => sheet.blocks.push(Block { heading: :pattern(rest) })
+      "play" => sheet.play_lines.push(rest)
+      else => fail line.mistake("expected pattern, play or a row such as snare |. x . x|")
+    }
+  }
+
+  sheet
+}
+
+// What a play line can name.
+type Library { patterns: Map<Text, List<Bar>> = Map() }
+
+fn Library.new_name(self, line: Line, text: Str) -> Text {
+  name = line.read_name(text)
+  if play.is_count(name) {
+    fail line.mistake("{name} can't be a name, since it's a repeat count")
+  }
+
+  if @patterns.has(name) { fail line.mistake("the name {name} is already used") }
+  name
+}
+
+fn Library.add(edit self, block: Block) {
+  match block.heading {
+    :unnamed =>
+      fail block.rows[0].mistake("these rows need a heading, since the song has a play line")
+    :pattern(line) => {
+      name = @new_name(line, line.text)
+      @patterns[name] = rows.read_block(block.rows, fraction.whole_bar)
+    }
+  }
+}
+
+fn Library.look_up(self, line: Line, word: Str) -> List<Bar> {
+  @patterns.get(word) else fail line.mistake("there's no pattern named '{word}'")
+}
+
+fn play_in_order(blocks: [Block]) -> Song {
+  var played = BarNumbers {}, order = List<Int>()
+  for block in blocks {
+    if block.heading is :pattern(line) {
+      fail line.mistake("a song with headings needs a play line")
+    }
+
+    for bar in rows.read_block(block.rows, fraction.whole_bar) { order.push(played.number(bar)) }
   }
 
   Song { bars: played.numbers.keys(), order }
+}
+
+fn play_by_name(sheet: Sheet) -> Song {
+  var library = Library {}, played = BarNumbers {}
+  for block in sheet.blocks { library.add(block) }
+  parts = play.read(
+    sheet.play_lines,
+    (line, word) => library.look_up(line, word).map(bar => played.number(bar)),
+  )
+
+  Song { bars: played.numbers.keys(), order: form.expand(parts) }
+}
+
+// A song is either plain blocks of rows, or named patterns and play lines. A mixture is refused, so
+// that a stray blank line can't cut rows off from their pattern unnoticed.
+pub fn read(input: [u8]) -> Song {
+  sheet = Sheet(source.lines(input))
+  if sheet.play_lines.is_empty() { play_in_order(sheet.blocks) } else { play_by_name(sheet) }
 }
