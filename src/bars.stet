@@ -1,5 +1,5 @@
 // What's played in one bar, however it was typed.
-import ./fraction { Fraction }
+import ./fraction { Fraction, Span }
 
 pub data Hit { time: Fraction, instrument: Text, mark: Char }
 
@@ -22,3 +22,23 @@ pub fn Bar.new(hits: [Hit]) -> Bar {
 }
 
 pub fn Bar.hits(self) -> List<Hit> { @instants.flat_map(instant => instant.hits) }
+
+// What's played in place of one span of a bar.
+pub data Fill { span: Span, instants: List<Instant> }
+  where every instant in instants { span.has(instant.time) }
+
+pub fn Bar.with_fill(self, fill: Fill) -> Bar {
+  // Inside the span there's the fill and nothing else. Outside it, nothing is added or lost.
+  claim every instant: Instant {
+    result.instants.has(instant)
+      == if fill.span.has(instant.time) {
+        fill.instants.has(instant)
+      } else {
+        @instants.has(instant)
+      }
+  }
+
+  earlier = @instants.filter(instant => instant.time.is_before(fill.span.start))
+  later = @instants.filter(instant => not instant.time.is_before(fill.span.end))
+  Bar { instants: earlier + fill.instants + later }
+}

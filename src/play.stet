@@ -1,5 +1,5 @@
-// Reads what follows `play`, such as `intro (groove x3 turn) x2`. A song's play lines are read as
-// one, so a group may go on over several of them.
+// Reads what follows `play`, such as `intro (groove x3 groove+roll) x2`. A song's play lines are
+// read as one, so a group may go on over several of them.
 import ./form { Part }
 import ./source { Line, Mistake }
 
@@ -54,12 +54,17 @@ fn Reader.repeat_phrase(edit self, line: Line, count: Str) {
   }
 }
 
+// Makes a word of each bracket, and one word of `groove + roll`.
+fn separate_words(text: Str) -> Text {
+  text.split('+').map(piece => piece.trim()).join("+").replace("(", " ( ").replace(")", " ) ")
+}
+
 // `look_up` returns the numbers of the bars that a word stands for. It's called in playing order.
 pub fn read(lines: [Line], look_up: fn(Line, Str) -> List<Int> fails Mistake) -> List<Part> {
   var reader = Reader {}
   for line in lines {
     if line.text.is_empty() { fail line.mistake("there's nothing after play") }
-    spaced = line.text.replace("(", " ( ").replace(")", " ) ")
+    spaced = separate_words(line.text)
     for word in spaced.words() {
       match word {
         "(" => reader.open_group(line)

@@ -1,7 +1,7 @@
 // Reads a song's text, and works out which bars are played.
-import ./bars { Bar }
+import ./bars { Bar, Fill }
 import ./form
-import ./fraction
+import ./fraction { Span }
 import ./play
 import ./rows
 import ./source { Line }
@@ -20,7 +20,7 @@ fn BarNumbers.number(edit self, bar: Bar) -> Int {
 
 // Rows that are played together, with the line that names them, less its keyword.
 type Block { heading: Heading, rows: List<Line> = [] }
-type Heading = unnamed | pattern(Line)
+type Heading = unnamed | pattern(Line) | fill(Line)
 
 // A song's lines, sorted by what they're for.
 type Sheet { blocks: List<Block> = [], play_lines: List<Line> = [] }
@@ -37,20 +37,35 @@ fn Sheet.new(lines: [Line]) -> Sheet {
 
     keyword = line.text.words().first() else ""
     rest = Line { number: line.number, text: line.text.trim_prefix(keyword).trim() }
-    in_block = keyword == "pattern"
+    in_block = keyword is "pattern" | "fill"
     match keyword {
       "" => {}
       "pattern" => sheet.blocks.push(Block { heading: :pattern(rest) })
+      "fill" => sheet.blocks.push(Block { heading: :fill(rest) })
       "play" => sheet.play_lines.push(rest)
-      else => fail line.mistake("expected pattern, play or a row such as snare |. x . x|")
+      else => fail line.mistake("expected pattern, fill, play or a row such as snare |. x . x|")
     }
   }
 
   sheet
 }
 
+// Reads `roll from 1/2 to 3/4`. Without `to`, the fill lasts until the end of the bar.
+fn read_fill_heading(line: Line) -> (Str, Span) {
+  (name, from, to) = match line.text.words().list() {
+    [name, "from", from] => (name, from, "1")
+    [name, "from", from, "to", to] => (name, from, to)
+    else => fail line.mistake("expected a heading such as fill roll from 1/2 to 3/4")
+  }
+
+  start = line.read_time(from)
+  end = line.read_time(to)
+  if not start.is_before(end) { fail line.mistake("a fill has to start before it ends") }
+  (name, Span { start, end })
+}
+
 // What a play line can name.
-type Library { patterns: Map<Text, List<Bar>> = Map() }
+type Library { patterns: Map<Text, List<Bar>> = Map(), fills: Map<Text, Fill> = Map() }
 
 fn Library.new_name(self, line: Line, text: Str) -> Text {
   name = line.read_name(text)
@@ -58,7 +73,10 @@ fn Library.new_name(self, line: Line, text: Str) -> Text {
     fail line.mistake("{name} can't be a name, since it's a repeat count")
   }
 
-  if @patterns.has(name) { fail line.mistake("the name {name} is already used") }
+  if @patterns.has(name) or @fills.has(name) {
+    fail line.mistake("the name {name} is already used")
+  }
+
   name
 }
 
@@ -70,17 +88,33 @@ fn Library.add(edit self, block: Block) {
       name = @new_name(line, line.text)
       @patterns[name] = rows.read_block(block.rows, fraction.whole_bar)
     }
+    :fill(line) => {
+      (word, span) = read_fill_heading(line)
+      name = @new_name(line, word)
+      filled = rows.read_block(block.rows, span)
+      [bar] = filled else fail line.mistake("a fill's rows can only have one pair of bar lines")
+      @fills[name] = Fill { span, instants: bar.instants }
+    }
   }
 }
 
+// Looks up `groove` or `groove+roll+crash`. Fills go on a pattern's last bar, from left to right.
 fn Library.look_up(self, line: Line, word: Str) -> List<Bar> {
-  @patterns.get(word) else fail line.mistake("there's no pattern named '{word}'")
+  names = word.split('+').map(name => line.read_name(name))
+  var bars = @patterns.get(names[0]) else fail line.mistake("there's no pattern named {names[0]}")
+  last = bars.size - 1
+  for name in names[1..] {
+    fill = @fills.get(name) else fail line.mistake("there's no fill named {name}")
+    bars[last] = bars[last].with_fill(fill)
+  }
+
+  bars
 }
 
 fn play_in_order(blocks: [Block]) -> Song {
   var played = BarNumbers {}, order = List<Int>()
   for block in blocks {
-    if block.heading is :pattern(line) {
+    if block.heading is :pattern(line) | :fill(line) {
       fail line.mistake("a song with headings needs a play line")
     }
 

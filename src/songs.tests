@@ -26,15 +26,48 @@ test "a play line says which patterns are played, and how often" {
   expect read(named) == read("play |xx|xx|.|.|xx|xx|.|.|.|\nsn |.|.|xxx|.x|.|.|xxx|.x|.|")
 }
 
-table Wrong | text: Str                             | line: Int | message: Str {
-  stray     | "hh |x|\n\nsn x.x."                   | 3         | "expected pattern, play or a row such as snare |. x . x|"
-  unplayed  | "pattern a\nsn |x|"                   | 1         | "a song with headings needs a play line"
-  cut_off   | "pattern a\n\nsn |x|\nplay a"         | 3         | "these rows need a heading, since the song has a play line"
-  unknown   | "pattern a\nplay a b"                 | 2         | "there's no pattern named 'b'"
-  twice     | "pattern a\npattern a\nplay a"        | 2         | "the name a is already used"
-  count     | "pattern x2\nplay x2"                 | 1         | "x2 can't be a name, since it's a repeat count"
-  nameless  | "pattern\nplay a"                     | 1         | "a name is missing"
-  unused    | "pattern a\npattern b\nsn |x\nplay a" | 3         | "a row has to end with |"
+const with_fills = """
+  pattern groove
+  hh |xxxx|
+  pattern long
+  hh |x|xx|
+  fill roll from 3/4
+  sn |xxx|
+  fill middle from 1/4 to 1/2
+  tom |.x|
+  fill stop from 5/6
+  play\u{20}
+  """
+
+test "a fill replaces every instrument in its span, and nothing else" {
+  expect read(with_fills + "groove+roll groove") == read("hh |xxx.|xxxx|\nsn |... ... ... xxx|.|")
+  expect read(with_fills + "groove + middle x2") == read("hh |x.xx|x.xx|\ntom |...x....|...x....|")
+}
+
+test "a fill goes on the last bar, and a later fill wins" {
+  expect read(with_fills + "long+roll+stop") == read("hh |x|xx|\nsn |.|...x|")
+  expect read(with_fills + "long+stop+roll") == read(with_fills + "long+roll")
+}
+
+table Wrong | text: Str                             | line: Int        | message: Str {
+  stray     | "hh |x|\n\nsn x.x."                   | 3                | "expected pattern, fill, play or a row such as snare |. x . x|"
+  unplayed  | "pattern a\nsn |x|"                   | 1                | "a song with headings needs a play line"
+  cut_off   | "pattern a\n\nsn |x|\nplay a"         | 3                | "these rows need a heading, since the song has a play line"
+  unknown   | "pattern a\nplay a b"                 | 2                | "there's no pattern named b"
+  twice     | "pattern a\npattern a\nplay a"        | 2                | "the name a is already used"
+  count     | "pattern x2\nplay x2"                 | 1                | "x2 can't be a name, since it's a repeat count"
+  nameless  | "pattern\nplay a"                     | 1                | "a name is missing"
+  unused    | "pattern a\npattern b\nsn |x\nplay a" | 3                | "a row has to end with |"
+  lone_fill | "fill f from 0"                       | 1                | "a song with headings needs a play line"
+  no_fill   | "pattern a\nplay a+a"                 | 2                | "there's no fill named a"
+  dangling  | "pattern a\nplay a+"                  | 2                | "a name is missing"
+  only_fill | "fill f from 0\nplay f"               | 2                | "there's no pattern named f"
+  clash     | "fill a from 0\npattern a\nplay a"    | 2                | "the name a is already used"
+  no_span   | "fill f\nplay a"                      | 1                | "expected a heading such as fill roll from 1/2 to 3/4"
+  backward  | "fill f from 1/2 to 2/4\nplay a"      | 1                | "a fill has to start before it ends"
+  beat      | "fill f from 4\nplay a"               | 1                | "'4' isn't a time in a bar: use a fraction from 0 to 1, such as 3/4"
+  two_bars  | "fill f from 0\nsn |x|x|\nplay a"     | 1                | "a fill's rows can only have one pair of bar lines"
+  too_fine  | "fill f from 1/9000000000000000000\nsn |xx|\nplay a" | 2 | "these steps are too fine for a fraction of 64-bit numbers"
 }
 
 test "a wrong song is refused with its line" {

@@ -1,5 +1,6 @@
-// What songs and kits have in common: numbered lines, comments, names and mistakes.
+// What songs and kits have in common: numbered lines, comments, names, times and mistakes.
 import unicode
+import ./fraction { Fraction }
 
 pub data Mistake { line: Int, message: Text }
 
@@ -36,6 +37,11 @@ pub fn Line.read_name(self, text: Str) -> Text {
   }
 
   name
+}
+
+pub fn Line.read_time(self, text: Str) -> Fraction {
+  fraction.parse(text)
+    else fail @mistake("'{text}' isn't a time in a bar: use a fraction from 0 to 1, such as 3/4")
 }
 
 test "lines keep their numbers, and lose their comments" {
