@@ -1,0 +1,40 @@
+// A kit description: which limbs can reach each instrument.
+import ./source { Line }
+
+pub table Limb | code: Str {
+  right_hand   | "RH"
+  left_hand    | "LH"
+  right_foot   | "RF"
+  left_foot    | "LF"
+}
+
+// Each instrument's limbs, with the drummer's favorite first, in the order that the kit lists them.
+pub data Kit { reach: Map<Text, List<Limb>> }
+
+fn read_limbs(line: Line, text: Str) -> List<Limb> {
+  var limbs = List<Limb>()
+  for word in text.words() {
+    limb = Limb.all.first_where(limb => limb.code == word)
+      else fail line.mistake("'{word}' isn't a limb: use RH, LH, RF or LF")
+    if limbs.has(limb) { fail line.mistake("{word} is listed twice") }
+    limbs.push(limb)
+  }
+
+  if limbs.is_empty() { fail line.mistake("an instrument needs at least one limb") }
+  limbs
+}
+
+// Reads lines such as `snare: LH RH`.
+pub fn read(input: [u8]) -> Kit {
+  var reach = Map<Text, List<Limb>>()
+  for line in source.lines(input) {
+    if line.text.is_empty() { continue }
+    (name, some(limbs)) = line.text.cut(':')
+      else fail line.mistake("expected an instrument and its limbs, such as snare: LH RH")
+    instrument = line.read_name(name)
+    if reach.has(instrument) { fail line.mistake("{instrument} is already in the kit") }
+    reach[instrument] = read_limbs(line, limbs)
+  }
+
+  Kit { reach }
+}
