@@ -1,0 +1,60 @@
+// Gives each hit a hand or a foot.
+import ./bars { Bar, Hit }
+import ./kits { Kit, Limb }
+
+// A limb for each of the hits at one time, or none if they can't be played together.
+pub type Sticking = List<Limb>?
+
+// Every hit has a limb that reaches its instrument, and no limb has two hits.
+pub spec fn can_play(kit: Kit, hits: [Hit], limbs: [Limb]) -> Bool {
+  limbs.size == hits.size
+    and every i in 0..hits.size {
+      kit.reach.get(hits[i].instrument) is some(able) and able.has(limbs[i])
+    }
+    and every i in 0..hits.size {
+      every j in 0..i { limbs[i] != limbs[j] }
+    }
+}
+
+// The sticking plays the hits, and is only missing if no choice of limbs would.
+pub spec fn is_right(kit: Kit, hits: [Hit], sticking: Sticking) -> Bool {
+  match sticking {
+    some(limbs) => can_play(kit, hits, limbs)
+    none => every limbs: List<Limb> { not can_play(kit, hits, limbs) }
+  }
+}
+
+// Tries every way to go on from `chosen`, which has the limbs for the first hits. It runs out of
+// limbs after four hits, however many there are.
+fn search(kit: Kit, hits: [Hit], chosen: [Limb]) -> Sticking {
+  proved require chosen.size <= hits.size and can_play(kit, hits[..chosen.size], chosen)
+  claim if result is some(limbs) { can_play(kit, hits, limbs) }
+  claim if result is none {
+    every limbs: List<Limb> {
+      not (can_play(kit, hits, limbs) and limbs.starts_with(chosen))
+    }
+  }
+
+  hit = hits.get(chosen.size) else return chosen.list()
+  able = kit.reach.get(hit.instrument) else return none
+  for at, limb in able {
+    invariant every limbs: List<Limb> {
+      if can_play(kit, hits, limbs) and limbs.starts_with(chosen) {
+        not able[..at].has(limbs[chosen.size])
+      }
+    }
+
+    if chosen.has(limb) { continue }
+    if search(kit, hits, chosen + [limb]) is some(limbs) { return limbs }
+  }
+
+  none
+}
+
+// Returns a sticking for each of the bar's instants.
+pub fn assign(kit: Kit, bar: Bar) -> List<Sticking> {
+  claim result.size == bar.instants.size
+  claim every i in 0..result.size { is_right(kit, bar.instants[i].hits, result[i]) }
+
+  bar.instants.map(instant => search(kit, instant.hits, []))
+}
