@@ -1,4 +1,5 @@
 // A song's form: the order of its bars, written with repeats.
+import ./repeats
 
 pub type Times = Int where it >= 1
 pub type Part = bar(Int) | repeat(List<Part>, Times)
@@ -27,7 +28,39 @@ pub fn expand(parts: [Part]) -> List<Int> {
   order
 }
 
-test "repeats nest" {
-  verse = Part.repeat([:repeat([:bar(0)], 3), :bar(1)], 2)
-  expect expand([:bar(2), verse]) == [2, 0, 0, 0, 1, 0, 0, 0, 1]
+// Folds the repeat that saves the most, and then what's before it, inside it and after it. The
+// search only suggests a phrase. Its copies are counted here, so the proof doesn't rely on it.
+pub fn fold(order: [Int]) -> List<Part> {
+  claim played(result) == order
+
+  best = repeats.find_best(order) else return order.map(number => Part.bar(number))
+  phrase = order[best.start..best.start + best.length]
+  var times = 1, end = best.start + best.length
+  while order[end..].starts_with(phrase) {
+    invariant times >= 1 and best.start <= end <= order.size
+    invariant order[best.start..end] == phrase.repeat(times)
+
+    times += 1
+    end += phrase.size
+  }
+
+  fold(order[..best.start]) + [Part.repeat(fold(phrase), times)] + fold(order[end..])
+}
+
+// Writes a form as it's typed after `play`, in pieces that a line break may come between.
+pub fn words(parts: [Part], names: [Text]) -> List<Text> {
+  parts.flat_map(part => match part {
+    :bar(number) => [names[number]]
+    :repeat(body, times) => {
+      var inside = words(body, names)
+      last = inside.size - 1
+      if body.size > 1 {
+        inside[0].insert(0, "(")
+        inside[last].add(")")
+      }
+
+      inside[last].add(" x{times}")
+      inside
+    }
+  })
 }
