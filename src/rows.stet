@@ -7,6 +7,8 @@ data Row { instrument: Text, bars: List<List<Hit>> }
 
 pub fn is_row(line: Line) -> Bool { line.text.has('|') }
 
+fn is_mark(c: Char) -> Bool { c is 'a'..='z' | 'A'..='Z' }
+
 // The steps between two bar lines divide `span` equally. Spaces don't count.
 fn read_steps(line: Line, instrument: Str, text: Str, span: Span) -> List<Hit> {
   steps = text.char_list().filter(c => not c.is_space())
@@ -17,7 +19,7 @@ fn read_steps(line: Line, instrument: Str, text: Str, span: Span) -> List<Hit> {
   var hits = List<Hit>()
   for index, mark in steps {
     if mark is '.' | '-' { continue }
-    if mark is not 'a'..='z' | 'A'..='Z' {
+    if not is_mark(mark) {
       fail line.mistake("'{mark}' isn't a step: use a letter for a hit, and . or - for a rest")
     }
 
@@ -29,11 +31,41 @@ fn read_steps(line: Line, instrument: Str, text: Str, span: Span) -> List<Hit> {
   hits
 }
 
+// Reads hits that give their own times, as in `x@0 x@5/11`.
+fn read_timed_hits(line: Line, instrument: Str, text: Str, span: Span) -> List<Hit> {
+  var hits = List<Hit>()
+  for word in text.words() {
+    (before, after) = word.cut('@')
+    marks = before.char_list()
+    if marks.size != 1 or not is_mark(marks[0]) or after is none {
+      fail line.mistake("'{word}' isn't a timed hit, such as x@3/4")
+    }
+
+    time = line.read_time(word[2..])
+    if not span.has(time) {
+      fail line.mistake("{word} has to be at {span.start} or later, and before {span.end}")
+    }
+
+    if hits.last() is some(previous) and not previous.time.is_before(time) {
+      fail line.mistake("{word} has to be later than the hit before it")
+    }
+
+    hits.push(Hit { time, instrument, mark: marks[0] })
+  }
+
+  hits
+}
+
+fn read_hits(line: Line, instrument: Str, text: Str, span: Span) -> List<Hit> {
+  if text.has('@') { return read_timed_hits(line, instrument, text, span) }
+  read_steps(line, instrument, text, span)
+}
+
 fn read_row(line: Line, span: Span) -> Row {
   (name, rest) = line.text.cut('|')
   instrument = line.read_name(name)
   inside = rest?.strip_suffix("|") else fail line.mistake("a row has to end with |")
-  Row { instrument, bars: inside.split('|').map(text => read_steps(line, instrument, text, span)) }
+  Row { instrument, bars: inside.split('|').map(text => read_hits(line, instrument, text, span)) }
 }
 
 // Lines up rows that are played together. A block with no rows is one silent bar.

@@ -25,14 +25,20 @@ test "the same hits make the same bar, however they're typed" {
   expect block("a |x|") != block(each("a |X|", "b |x|", "a |.x|"))
 }
 
-table Wrong | text: Str | message: Str {
-  unclosed  | "b |xx"   | "a row has to end with |"
-  one_line  | "b |"     | "a row has to end with |"
-  unnamed   | "|xx|"    | "a name is missing"
-  empty     | "b | |"   | "a bar has no steps: write |.| for a silent one"
-  digit     | "b |x1|"  | "'1' isn't a step: use a letter for a hit, and . or - for a rest"
-  twice     | "a |.x|"  | "a already has a row in this block"
-  longer    | "b |x|x|" | "this row has 2 bars, but the one above has 1"
+test "a hit can give its own time" { expect block("a |X@0 o@2/6|x|") == block("a |Xo.|x|") }
+
+table Wrong  | text: Str         | message: Str {
+  unclosed   | "b |xx"           | "a row has to end with |"
+  one_line   | "b |"             | "a row has to end with |"
+  unnamed    | "|xx|"            | "a name is missing"
+  empty      | "b | |"           | "a bar has no steps: write |.| for a silent one"
+  digit      | "b |x1|"          | "'1' isn't a step: use a letter for a hit, and . or - for a rest"
+  twice      | "a |.x|"          | "a already has a row in this block"
+  longer     | "b |x|x|"         | "this row has 2 bars, but the one above has 1"
+  mixed      | "b |x x@1/2|"     | "'x' isn't a timed hit, such as x@3/4"
+  timed_rest | "b |.@1/2|"       | "'.@1/2' isn't a timed hit, such as x@3/4"
+  too_late   | "b |x@1|"         | "x@1 has to be at 0 or later, and before 1"
+  same_time  | "b |x@1/2 x@2/4|" | "x@2/4 has to be later than the hit before it"
 }
 
 test "a wrong row is refused with its line" {
