@@ -34,6 +34,9 @@ pub fn Fraction.is_before(self, other: Fraction) -> Bool {
   i128(@numerator) * other.denominator < i128(other.numerator) * @denominator
 }
 
+// This fraction of `whole`, rounded down. It's for drawing, and never for a hit's time.
+pub fn Fraction.share_of(self, whole: Size) -> Int { Int(i128(whole) * @numerator / @denominator) }
+
 // A part of a bar, which includes `start` and stops just short of `end`.
 pub data Span { start: Fraction, end: Fraction } where start.is_before(end)
 
