@@ -1,4 +1,5 @@
 // A kit description: which limbs can reach each instrument.
+import ./rows
 import ./source { Line }
 
 pub table Limb | code: Str {
@@ -37,4 +38,13 @@ pub fn read(input: [u8]) -> Kit {
   }
 
   Kit { reach }
+}
+
+// Refuses a song's first row whose instrument isn't in the kit. It's likelier to be a slip in
+// typing than an impossible moment.
+pub fn Kit.check_instruments(self, song: [u8]) {
+  for line in source.lines(song).filter(rows.is_row) {
+    instrument = rows.instrument_of(line)
+    if not @reach.has(instrument) { fail line.mistake("{instrument} isn't in the kit") }
+  }
 }

@@ -2,6 +2,8 @@
 import cli
 import io
 import system
+import ./charts
+import ./kits
 import ./songs { Song }
 import ./source { Mistake }
 
@@ -9,8 +11,14 @@ import ./source { Mistake }
 data Options { command: Command }
 
 type Command =
-  | hits(song: cli.FileOrDash)  // list every hit as: bar, time, instrument, mark
+  | chart(song: cli.FileOrDash, ChartOptions)  // print the song as a chart, with repeats folded
+  | hits(song: cli.FileOrDash)  // list a song's or a chart's hits as: bar, time, instrument, mark
 
+data ChartOptions {
+  kit: cli.FileOrDash,  // which limbs reach each instrument, in lines such as "snare: LH RH"
+}
+
+ChartOptions is cli.Cli { kit as "-k --kit KIT" }
 Options is cli.Cli { command as "COMMAND" }
 
 // The ways that a run can fail. Each holds the message for the user.
@@ -36,8 +44,19 @@ fn print_hits(song: Song) {
   }
 }
 
+fn print_chart(song_file: cli.FileOrDash, kit_file: cli.FileOrDash) {
+  if song_file.path() is none and kit_file.path() is none {
+    fail Failure.bad_input("the song and the kit can't both come from standard input")
+  }
+
+  kit = load(kit_file, kits.read)
+  chart = load(song_file, input => charts.make(kit, input))
+  io.with_stdout(add => add(chart.text)) catch e { fail Failure.lost_output("{e}") }
+}
+
 fn run(command: Command) {
   match command {
+    :chart(file, options) => print_chart(file, options.kit)
     :hits(file) => print_hits(load(file, songs.read))
   }
 }

@@ -5,7 +5,11 @@ fn with_tool(scene: fn()) {
   scenarios.run(
     main,
     autostart: false,
-    files: [("song", "tom |xxx|\nkick |X.x.|\n\ntom |.|.x|\n"), ("bad", "tom |x|\nkick |x?|\n")],
+    files: [
+      ("song", "tom |xxx|\nkick |X.x.|\n\ntom |.|.x|\n"),
+      ("bad", "tom |x|\nkick |x?|\n"),
+      ("kit", "tom: RH\nride: RH\nkick: RF\n"),
+    ],
     scene,
   )
 }
@@ -29,5 +33,26 @@ test "a song that can't be read is refused" with scenarios {
     expect run_command("hits gone") == refusal("gone: no such file or folder")
     expect run_command("hits bad")
       == refusal("bad:2: '?' isn't a step: use a letter for a hit, and . or - for a rest")
+  })
+}
+
+test "a chart has the same hits as its song" with scenarios {
+  with_tool(() => {
+    chart = run_command("chart song --kit kit")
+    expect chart.exit_code == 0 and chart.stderr == ""
+    expect run_command("hits -", input: chart.stdout) == run_command("hits song")
+  })
+}
+
+test "a chart needs a kit that has the song's instruments" with scenarios {
+  with_tool(() => {
+    expect run_command("chart song").exit_code == 2
+    expect run_command("chart song -k gone") == refusal("gone: no such file or folder")
+    expect run_command("chart song -k -", input: "tom: RH")
+      == refusal("song:2: kick isn't in the kit")
+    expect run_command("chart song -k -", input: "tom:")
+      == refusal("-:1: an instrument needs at least one limb")
+    expect run_command("chart - -k -")
+      == refusal("the song and the kit can't both come from standard input")
   })
 }

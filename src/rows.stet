@@ -7,6 +7,8 @@ data Row { instrument: Text, bars: List<List<Hit>> }
 
 pub fn is_row(line: Line) -> Bool { line.text.has('|') }
 
+pub fn instrument_of(row: Line) -> Text { row.read_name(row.text.cut('|').0) }
+
 fn is_mark(c: Char) -> Bool { c is 'a'..='z' | 'A'..='Z' }
 
 // The steps between two bar lines divide `span` equally. Spaces don't count.
@@ -62,8 +64,8 @@ fn read_hits(line: Line, instrument: Str, text: Str, span: Span) -> List<Hit> {
 }
 
 fn read_row(line: Line, span: Span) -> Row {
-  (name, rest) = line.text.cut('|')
-  instrument = line.read_name(name)
+  instrument = instrument_of(line)
+  (_, rest) = line.text.cut('|')
   inside = rest?.strip_suffix("|") else fail line.mistake("a row has to end with |")
   Row { instrument, bars: inside.split('|').map(text => read_hits(line, instrument, text, span)) }
 }
