@@ -1,14 +1,16 @@
 // Writes the chart. A chart is itself a song, and all that it adds is in comments.
 import unicode
-import ./bars { Bar }
+import ./bars { Bar, Hit, Instant }
 import ./form
-import ./grid { Grid }
-import ./kits { Kit }
+import ./fraction { Fraction }
+import ./grid { Cell, Grid }
+import ./kits { Kit, Limb }
+import ./limbs { Sticking }
 import ./songs { Song }
 
 const page_width = 80
 
-pub data Chart { text: Text }
+pub data Chart { text: Text, is_playable: Bool }
 
 // A to Z, then AA, AB and so on.
 fn bar_name(number: Int) -> Text {
@@ -63,29 +65,89 @@ fn Page.new(kit: Kit, song: Song) -> Page {
 
 fn Page.label(self, text: Str) -> Text { "  {unicode.pad_end(text, @label_width)} " }
 
-fn Page.draw_bar(self, bar: Bar) -> Text {
-  var rows = bar.hits().group_by(hit => hit.instrument).values()
-  rows.sort_by(hits => @ranks[hits[0].instrument])
-  cells = rows.map(grid.cells)
-  columns = Grid(cells.flatten())
-  var text = ""
-  for index, hits in rows {
-    text.add("{@label(hits[0].instrument)}|{columns.draw(cells[index])}|\n")
+// A comment whose cells are in the same columns as the steps above it.
+fn Page.underline(self, columns: Grid, cells: [Cell]) -> Text {
+  "{@label("#")} {columns.draw(cells).trim_end()}\n"
+}
+
+// One instrument's part in a bar. A hit at an impossible moment has no stroke.
+data Row { instrument: Text, hits: List<Hit> = [], strokes: List<Stroke> = [] }
+data Stroke { time: Fraction, limb: Limb }
+
+fn Page.rows(self, bar: Bar, stickings: [Sticking]) -> List<Row> {
+  var rows = Map<Text, Row>()
+  for index, instant in bar.instants {
+    for place, hit in instant.hits {
+      edit row = rows.get_or_insert(hit.instrument, Row { instrument: hit.instrument })
+      row.hits.push(hit)
+      if stickings[index] is some(chosen) {
+        row.strokes.push(Stroke { time: hit.time, limb: chosen[place] })
+      }
+    }
   }
 
+  rows.values().sorted_by(row => @ranks[row.instrument])
+}
+
+// Names the row's limb beside it, or if it has several, puts a letter under each hit.
+fn Page.draw_row(self, columns: Grid, row: Row) -> Text {
+  steps = "{@label(row.instrument)}|{columns.draw(grid.cells(row.hits))}|"
+  used = Limb.all.filter(limb => row.strokes.any(stroke => stroke.limb == limb))
+  match used {
+    [] => "{steps}\n"
+    [only] => "{steps}  # {only.title}\n"
+    else => {
+      key = used.map(limb => "{limb.letter} {limb.title}").join(", ")
+      letters = row.strokes.map(stroke => Cell { time: stroke.time, text: stroke.limb.letter })
+      "{steps}  # {key}\n{@underline(columns, letters)}"
+    }
+  }
+}
+
+fn explain_impossible(kit: Kit, instant: Instant) -> Text {
+  needs = instant.hits.map(hit => {
+    able = kit.reach[hit.instrument].map(limb => "{limb.code}").join(" ")
+    "{hit.instrument} ({able})"
+  })
+
+  "  # impossible at {instant.time}: {needs.join(", ")}\n"
+}
+
+fn Page.draw_bar(self, kit: Kit, bar: Bar, stickings: [Sticking]) -> Text {
+  rows = @rows(bar, stickings)
+  columns = Grid(rows.flat_map(row => grid.cells(row.hits)))
+  var text = rows.map(row => @draw_row(columns, row)).join("")
+  var impossible = List<Instant>()
+  for index, instant in bar.instants {
+    if stickings[index] is none { impossible.push(instant) }
+  }
+
+  if impossible.is_empty() { return text }
+  text.add(@underline(columns, impossible.map(instant => Cell { time: instant.time, text: "!" })))
+  for instant in impossible { text.add(explain_impossible(kit, instant)) }
   text
 }
 
 fn draw(kit: Kit, song: Song) -> Chart {
   names = List.filled_by(song.bars.size, bar_name)
-  var text = "# {song.order.size.with_noun("bar", "bars")}, {song.bars.size} different\n"
-  text.add(play_lines(song.order, names))
   page = Page(kit, song)
+  var patterns = "", flagged = List<Text>()
   for number, use in find_uses(song) {
-    text.add("\n{heading(names[number], use)}{page.draw_bar(song.bars[number])}")
+    bar = song.bars[number]
+    stickings = limbs.assign(kit, bar)
+    if stickings.has(none) { flagged.push(names[number]) }
+    patterns.add("\n{heading(names[number], use)}{page.draw_bar(kit, bar, stickings)}")
   }
 
-  Chart { text }
+  var summary = "# {song.order.size.with_noun("bar", "bars")}, {song.bars.size} different\n"
+  if not flagged.is_empty() {
+    summary.add("# ! marks impossible moments in {flagged.join(", ")}\n")
+  }
+
+  Chart {
+    text: summary + play_lines(song.order, names) + patterns,
+    is_playable: flagged.is_empty(),
+  }
 }
 
 // Fails if the song has a mistake, or an instrument that the kit lacks.

@@ -8,10 +8,31 @@ test "bars are folded by their hits, and rows are in the kit's order" {
     play A x2 B
 
     pattern A  # 2 times, first at bar 1
-      töm  |x               x               x               |
-      kick |x                       x                       |
+      töm  |x               x               x               |  # right hand
+      kick |x                       x                       |  # right foot
 
     pattern B  # bar 3
+
+    """
+}
+
+test "a row with two limbs has its sticking, and an impossible moment is marked" {
+  expect chart_of("crash |x|.x|\nhihat |xx|xx|\nsnare |.|xx|") == """
+    # 2 bars, 2 different
+    # ! marks impossible moments in B
+    play A B
+
+    pattern A  # bar 1
+      crash |x                                               |  # right hand
+      hihat |x                       x                       |  # R right hand, L left hand
+      #      L                       R
+
+    pattern B  # bar 2
+      crash |.                       x                       |
+      hihat |x                       x                       |  # right hand
+      snare |x                       x                       |  # left hand
+      #                              !
+      # impossible at 1/2: crash (RH LH), hihat (RH LH), snare (LH RH)
 
     """
 }

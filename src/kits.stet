@@ -2,11 +2,12 @@
 import ./rows
 import ./source { Line }
 
-pub table Limb | code: Str {
-  right_hand   | "RH"
-  left_hand    | "LH"
-  right_foot   | "RF"
-  left_foot    | "LF"
+// A kit names a limb by its code, and a chart by its title or its letter.
+pub table Limb | code: Str | title: Str   | letter: Str {
+  right_hand   | "RH"      | "right hand" | "R"
+  left_hand    | "LH"      | "left hand"  | "L"
+  right_foot   | "RF"      | "right foot" | "r"
+  left_foot    | "LF"      | "left foot"  | "l"
 }
 
 // Each instrument's limbs, with the drummer's favorite first, in the order that the kit lists them.

@@ -44,7 +44,8 @@ fn print_hits(song: Song) {
   }
 }
 
-fn print_chart(song_file: cli.FileOrDash, kit_file: cli.FileOrDash) {
+// Returns whether the song can be played.
+fn print_chart(song_file: cli.FileOrDash, kit_file: cli.FileOrDash) -> Bool {
   if song_file.path() is none and kit_file.path() is none {
     fail Failure.bad_input("the song and the kit can't both come from standard input")
   }
@@ -52,12 +53,16 @@ fn print_chart(song_file: cli.FileOrDash, kit_file: cli.FileOrDash) {
   kit = load(kit_file, kits.read)
   chart = load(song_file, input => charts.make(kit, input))
   io.with_stdout(add => add(chart.text)) catch e { fail Failure.lost_output("{e}") }
+  chart.is_playable
 }
 
-fn run(command: Command) {
+fn run(command: Command) -> u8 {
   match command {
-    :chart(file, options) => print_chart(file, options.kit)
-    :hits(file) => print_hits(load(file, songs.read))
+    :chart(file, options) => if print_chart(file, options.kit) { 0 } else { 1 }
+    :hits(file) => {
+      print_hits(load(file, songs.read))
+      0
+    }
   }
 }
 
@@ -68,11 +73,9 @@ fn report(exit_code: u8, message: Str) -> u8 {
 fn main() -> u8 {
   options = cli.read<Options>("drumgrid") catch e { return cli.report(e) }
   run(options.command) catch failure {
-    return match failure {
+    match failure {
       :bad_input(message) => report(2, message)
       :lost_output(message) => report(3, "the output is incomplete: {message}")
     }
   }
-
-  0
 }

@@ -56,3 +56,11 @@ test "a chart needs a kit that has the song's instruments" with scenarios {
       == refusal("the song and the kit can't both come from standard input")
   })
 }
+
+test "an impossible song is still charted, and exits with 1" with scenarios {
+  with_tool(() => {
+    chart = run_command("chart - -k kit", input: "tom |xx|\nride |.x|")
+    expect chart.exit_code == 1 and chart.stderr == ""
+    expect chart.stdout.ends_with("# impossible at 1/2: ride (RH), tom (RH)\n")
+  })
+}
