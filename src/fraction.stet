@@ -34,6 +34,12 @@ pub fn Fraction.is_before(self, other: Fraction) -> Bool {
   i128(@numerator) * other.denominator < i128(other.numerator) * @denominator
 }
 
+// Whether this comes less than an eighth of a bar after `earlier`.
+pub fn Fraction.is_soon_after(self, earlier: Fraction) -> Bool {
+  gap = i128(@numerator) * earlier.denominator - i128(earlier.numerator) * @denominator
+  gap <= (i128(@denominator) * earlier.denominator - 1) / 8
+}
+
 // This fraction of `whole`, rounded down. It's for drawing, and never for a hit's time.
 pub fn Fraction.share_of(self, whole: Size) -> Int { Int(i128(whole) * @numerator / @denominator) }
 

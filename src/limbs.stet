@@ -24,9 +24,18 @@ pub spec fn is_right(kit: Kit, hits: [Hit], sticking: Sticking) -> Bool {
   }
 }
 
+// For each limb that has only just struck, the index of the instant when it did.
+type Recent = Map<Limb, Int>
+
+// The limb that has rested longest comes first, so that fast notes alternate. Otherwise the kit's
+// order stands. No limb is left out, so this never decides whether a moment can be played.
+fn by_preference(able: [Limb], recent: Recent) -> List<Limb> {
+  able.sorted_by(limb => recent.get(limb) else -1)
+}
+
 // Tries every way to go on from `chosen`, which has the limbs for the first hits. It runs out of
 // limbs after four hits, however many there are.
-fn search(kit: Kit, hits: [Hit], chosen: [Limb]) -> Sticking {
+fn search(kit: Kit, hits: [Hit], recent: Recent, chosen: [Limb]) -> Sticking {
   proved require chosen.size <= hits.size and can_play(kit, hits[..chosen.size], chosen)
   claim if result is some(limbs) { can_play(kit, hits, limbs) }
   claim if result is none {
@@ -36,7 +45,7 @@ fn search(kit: Kit, hits: [Hit], chosen: [Limb]) -> Sticking {
   }
 
   hit = hits.get(chosen.size) else return chosen.list()
-  able = kit.reach.get(hit.instrument) else return none
+  able = by_preference(try kit.reach.get(hit.instrument), recent)
   for at, limb in able {
     invariant every limbs: List<Limb> {
       if can_play(kit, hits, limbs) and limbs.starts_with(chosen) {
@@ -45,7 +54,7 @@ fn search(kit: Kit, hits: [Hit], chosen: [Limb]) -> Sticking {
     }
 
     if chosen.has(limb) { continue }
-    if search(kit, hits, chosen + [limb]) is some(limbs) { return limbs }
+    if search(kit, hits, recent, chosen + [limb]) is some(limbs) { return limbs }
   }
 
   none
@@ -56,5 +65,16 @@ pub fn assign(kit: Kit, bar: Bar) -> List<Sticking> {
   claim result.size == bar.instants.size
   claim every i in 0..result.size { is_right(kit, bar.instants[i].hits, result[i]) }
 
-  bar.instants.map(instant => search(kit, instant.hits, []))
+  var stickings = List<Sticking>(), recent = Map<Limb, Int>()
+  for index, instant in bar.instants {
+    recent.retain((_, struck) => instant.time.is_soon_after(bar.instants[struck].time))
+    sticking = search(kit, instant.hits, recent, [])
+    if sticking is some(limbs) {
+      for limb in limbs { recent[limb] = index }
+    }
+
+    stickings.push(sticking)
+  }
+
+  stickings
 }

@@ -23,6 +23,14 @@ test "three hands are only needed where the rows meet" {
   expect stickings("crash |xx|\nsnare |xxx|\ntom |xxxx|") == "! RH LH RH+LH LH RH"
 }
 
+test "notes that are faster than eighths alternate, if the kit allows" {
+  expect stickings("snare |xxxx....|") == "LH LH LH LH"
+  expect stickings("snare |xxx......|") == "LH RH LH"
+  expect stickings("snare |xxxx{".".repeat(28)}|") == "LH RH LH RH"
+  expect stickings("ride |xxx......|") == "RH RH RH"
+  expect stickings("tom |xx.......|\nkick |.x................|") == "RH RF LH"
+}
+
 // Hall's theorem gives the answer with no search: the hits can be played unless some of them have
 // fewer limbs between them than there are hits. Each instrument's limbs are the bits of a number.
 fn has_enough_limbs(masks: [Int]) -> Bool {
