@@ -139,7 +139,8 @@ fn draw(kit: Kit, song: Song) -> Chart {
     patterns.add("\n{heading(names[number], use)}{page.draw_bar(kit, bar, stickings)}")
   }
 
-  var summary = "# {song.order.size.with_noun("bar", "bars")}, {song.bars.size} different\n"
+  var summary =
+    "# {song.order.size.with_noun("bar", "bars")}, {song.bars.size.with_commas()} different\n"
   if not flagged.is_empty() {
     summary.add("# ! marks impossible moments in {flagged.join(", ")}\n")
   }

@@ -1,0 +1,56 @@
+#!/bin/sh
+# Runs the built program, $PROGRAM, on the example and on very long songs.
+set -eu
+examples=$(dirname "$0")/../examples
+kit=$examples/rock.kit
+
+# Runs the program, saves what it prints in the files out and err, and checks its exit code.
+expect_exit() {
+  wanted=$1
+  shift
+  code=0
+  "$PROGRAM" "$@" > out 2> err || code=$?
+  [ "$code" = "$wanted" ] || { echo "$*: exited with $code, not $wanted: $(cat err)"; exit 1; }
+}
+
+expect_same_hits() {
+  "$PROGRAM" hits "$1" > first.hits
+  "$PROGRAM" hits "$2" > second.hits
+  test -s first.hits
+  cmp first.hits second.hits
+}
+
+expect_exit 1 chart "$examples/song.drums" --kit "$kit"
+diff "$examples/song.chart" out
+expect_same_hits "$examples/song.drums" "$examples/song.chart"
+
+# A chart of a chart is the same chart.
+expect_exit 1 chart - --kit "$kit" < "$examples/song.chart"
+diff "$examples/song.chart" out
+
+expect_exit 2 hits missing
+grep -q 'no such file' err
+
+if [ -w /dev/full ]; then
+  code=0
+  "$PROGRAM" hits "$examples/song.drums" > /dev/full 2> err || code=$?
+  [ "$code" = 3 ] || { echo "a full disk exited with $code, not 3"; exit 1; }
+fi
+
+# A million bars.
+printf 'pattern a\nkick |x|\nfill f from 1/2\ntom |xxx|\nplay (a x3 a+f) x250000\n' > long
+expect_exit 0 chart long --kit "$kit"
+grep -qx 'play (A x3 B) x250000' out
+expect_same_hits long out
+
+# Ten thousand different bars, each with the binary digits of its number against a triplet.
+awk 'BEGIN {
+  for (bar = 0; bar < 10000; bar++) {
+    steps = ""
+    for (bit = 0; bit < 16; bit++) steps = steps (int(bar / 2 ^ bit) % 2 ? "x" : ".")
+    printf "snare |%s|\nride |xxx|\n\n", steps
+  }
+}' > varied
+expect_exit 0 chart varied --kit "$kit"
+grep -qx '# 10,000 bars, 10,000 different' out
+expect_same_hits varied out
