@@ -12,8 +12,23 @@ pub type Bar { pub readonly instants: List<Instant> }
 
 // Lines up hits that come in any order.
 pub fn Bar.new(hits: [Hit]) -> Bar {
+  // No hit is lost, moved or made up.
+  claim every hit in hits {
+    any instant in result.instants { instant.time == hit.time and instant.hits.has(hit) }
+  }
+
+  claim every instant in result.instants {
+    every hit in instant.hits { hit.time == instant.time and hits.has(hit) }
+  }
+
+  groups = hits.group_by(hit => hit.time)
   var instants = List<Instant>()
-  for time, together in hits.group_by(hit => hit.time) {
+  for time, together in groups {
+    invariant every hit in hits {
+      _rest.has(hit.time)
+        or any instant in instants { instant.time == hit.time and instant.hits.has(hit) }
+    }
+
     instants.push(Instant { time, hits: together.sorted_by(hit => hit.instrument[..]) })
   }
 
