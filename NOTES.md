@@ -14,3 +14,21 @@
 4. A moment is flagged only when there's no way at all to play it, and then it always is.
 5. Expanding the chart gives back precisely the hits that I typed.
 6. A mistake in my song or kit is refused with its line number. No hit is dropped silently.
+
+## Other rules that a user would notice
+- Bars are folded when their hits and marks are the same, however they were typed. The chart names
+  them A, B, C in order of first playing, and writes each row in the fewest steps that fit it.
+- A row that would need more than 96 steps is charted as timed hits. If a bar's rows have no common
+  grid of 96 steps or fewer, its columns are in order but not exactly to scale.
+- A limb that struck less than an eighth of a bar ago is tried last, so fast notes alternate. This
+  starts afresh in each bar. To keep an instrument on one limb, list only that limb in the kit.
+- When instruments at one moment want the same limb, the first by name gets it, if the rest can
+  still be played.
+- No hit at an impossible moment is given a limb.
+- `chart` refuses an instrument that isn't in the kit, even in a pattern that isn't played.
+- Names are single words, and case matters. Patterns and fills can't share a name, or have one such
+  as `x2`.
+- With several fills on one bar, a later one wins where they overlap.
+- A pattern with no rows is a silent bar, and a fill with no rows is a break.
+- Rows with no heading are refused in a song that has a play line, and headings in one that has none.
+- A time whose arithmetic needs more than 64 bits is refused, and never rounded.
