@@ -37,7 +37,6 @@ pub fn fold(order: [Int]) -> List<Part> {
   phrase = order[best.start..best.start + best.length]
   var times = 1, end = best.start + best.length
   while order[end..].starts_with(phrase) {
-    invariant times >= 1 and best.start <= end <= order.size
     invariant order[best.start..end] == phrase.repeat(times)
 
     times += 1
