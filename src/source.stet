@@ -15,6 +15,12 @@ pub fn lines(input: [u8]) -> List<Line> {
   for bytes in (input.strip_prefix("\u{feff}") else input).split('\n') {
     number += 1
     text = bytes.utf8() else fail Mistake { line: number, message: "the line isn't UTF-8" }
+
+    // Rows that are split by a bare CR would pass for one long row.
+    if text.trim_end().has('\r') {
+      fail Mistake { line: number, message: "lines have to end with LF or CR LF" }
+    }
+
     (content, comment) = text.cut('#')
     if comment is none or not content.is_blank() {
       kept.push(Line { number, text: content.trim() })
@@ -48,6 +54,7 @@ test "lines keep their numbers, and lose their comments" {
   expect lines("\u{feff}a # one\r\n  # two\r\n\r\n b")
     == [Line { number: 1, text: "a" }, Line { number: 3, text: "" }, Line { number: 4, text: "b" }]
   expect lines(['a', '\n', 0xff]) fails Mistake { line: 2, .. }
+  expect lines("a |x|\rb |x|\r") fails Mistake { line: 1, .. }
 }
 
 test "a name is one word, in any language" {
