@@ -37,6 +37,33 @@ test "a row with two limbs has its sticking, and an impossible moment is marked"
     """
 }
 
+test "every impossible moment is explained, and every pattern that has one is named" {
+  expect chart_of("crash |xxx|.|x@1/97|\nhihat |xxx|x|x@1/97|\nsnare |x.x|.|x@1/97|") == """
+    # 3 bars, 3 different
+    # ! marks impossible moments in A, C
+    play A B C
+
+    pattern A  # bar 1
+      crash |x               x               x               |  # right hand
+      hihat |x               x               x               |  # left hand
+      snare |x               .               x               |
+      #      !                               !
+      # impossible at 0: crash (RH LH), hihat (RH LH), snare (LH RH)
+      # impossible at 2/3: crash (RH LH), hihat (RH LH), snare (LH RH)
+
+    pattern B  # bar 2
+      hihat |x                                               |  # right hand
+
+    pattern C  # bar 3
+      crash |x@1/97                                          |
+      hihat |x@1/97                                          |
+      snare |x@1/97                                          |
+      #      !
+      # impossible at 1/97: crash (RH LH), hihat (RH LH), snare (LH RH)
+
+    """
+}
+
 test "an empty song has an empty chart" { expect chart_of("") == "# 0 bars, 0 different\n" }
 
 test "bars after Z have longer names" {

@@ -41,6 +41,13 @@ table Wrong  | text: Str         | message: Str {
   same_time  | "b |x@1/2 x@2/4|" | "x@2/4 has to be later than the hit before it"
 }
 
+test "a row with fewer bars than the one above is refused" {
+  expect block("a |x|x|x|\nb |x|x|x|\nc |x|x|") fails Mistake {
+    line: 3,
+    message: "this row has 2 bars, but the one above has 3",
+  }
+}
+
 test "a wrong row is refused with its line" {
   wrong = each(Wrong.all)
   expect block("a |x|\n{wrong.text}") fails Mistake { line: 2, message: wrong.message }

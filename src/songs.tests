@@ -49,6 +49,20 @@ test "a fill goes on the last bar, and a later fill wins" {
   expect read(with_fills + "long+stop+roll") == read(with_fills + "long+roll")
 }
 
+fn with_timed_fill(hits: Str) -> Song {
+  read("pattern p\nfill f from 1/4 to 1/2\nsn |{hits}|\nplay p+f")
+}
+
+test "a fill's timed hits are times in the bar, and have to be inside the fill" {
+  expect with_timed_fill("x@1/4 o@49/100") == read("sn |x@1/4 o@49/100|")
+
+  hit = each("x@0", "x@24/100", "x@1/2", "x@3/4")
+  expect with_timed_fill(hit) fails Mistake {
+    line: 3,
+    message: "{hit} has to be at 1/4 or later, and before 1/2",
+  }
+}
+
 table Wrong | text: Str                             | line: Int        | message: Str {
   stray     | "hh |x|\n\nsn x.x."                   | 3                | "expected pattern, fill, play or a row such as snare |. x . x|"
   unplayed  | "pattern a\nsn |x|"                   | 1                | "a song with headings needs a play line"
