@@ -1,9 +1,16 @@
 // Exact positions in a bar.
+part proofs/fraction
+
+// No number above 1 divides both.
+pub spec fn in_lowest_terms(above: Int, below: Int) -> Bool {
+  every factor in 2..=above + below { above % factor != 0 or below % factor != 0 }
+}
 
 // A position from 0, the start of a bar, to 1, its end. It's always in lowest terms, so that `==`
 // compares positions.
 pub type Fraction { pub readonly numerator: Int, pub readonly denominator: Int }
   where 0 <= numerator <= denominator and denominator >= 1
+  claim in_lowest_terms(@numerator, @denominator)
 
 pub Fraction is Shown {
   fn text(self) -> Text {
@@ -16,6 +23,7 @@ pub fn Fraction.new(numerator: Int, denominator: Int) -> Fraction {
   claim result.numerator * denominator == numerator * result.denominator
 
   common = numerator.gcd(denominator)
+  proof no_factor_is_left(numerator, denominator, common)
   Fraction { numerator: numerator / common, denominator: denominator / common }
 }
 
@@ -34,8 +42,21 @@ pub fn Fraction.is_before(self, other: Fraction) -> Bool {
   i128(@numerator) * other.denominator < i128(other.numerator) * @denominator
 }
 
+// Two times are equal values just when neither comes before the other.
+pub proof fn equal_times_are_equal_values(a: Fraction, b: Fraction) {
+  claim (a == b) == (not a.is_before(b) and not b.is_before(a))
+
+  if a.numerator * b.denominator == b.numerator * a.denominator {
+    lowest_terms_are_unique(a.numerator, a.denominator, b.numerator, b.denominator)
+  }
+}
+
 // Whether this comes less than an eighth of a bar after `earlier`.
 pub fn Fraction.is_soon_after(self, earlier: Fraction) -> Bool {
+  claim result
+    == (8 * @numerator * earlier.denominator
+      < (8 * earlier.numerator + earlier.denominator) * @denominator)
+
   gap = i128(@numerator) * earlier.denominator - i128(earlier.numerator) * @denominator
   gap <= (i128(@denominator) * earlier.denominator - 1) / 8
 }
