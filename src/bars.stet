@@ -1,17 +1,50 @@
 // What's played in one bar, however it was typed.
 import ./fraction { Fraction, Span }
 
+part proofs/bars
+
 pub data Hit { time: Fraction, instrument: Text, mark: Char }
 
-// All the hits at one time, in order of their instruments' names.
-pub data Instant { time: Fraction, hits: List<Hit> }
+// No instrument is struck twice at one time.
+pub spec fn has_no_double(hits: [Hit]) -> Bool {
+  every i in 0..hits.size {
+    every j in 0..i {
+      hits[j].time != hits[i].time or hits[j].instrument != hits[i].instrument
+    }
+  }
+}
+
+// All the hits at one time, in order of their instruments' names, with no instrument twice.
+pub type Instant { pub readonly time: Fraction, pub readonly hits: List<Hit> }
+  claim @hits.size >= 1
+  claim every hit in @hits { hit.time == @time }
+  claim every i in 0..@hits.size {
+    every j in 0..i { @hits[j].instrument < @hits[i].instrument }
+  }
+
+fn Instant.new(time: Fraction, hits: [Hit]) -> Instant {
+  proved require hits.size >= 1, has_no_double(hits), every hit in hits { hit.time == time }
+  claim result.time == time and is_permutation(result.hits, hits)
+
+  Instant { time, hits: hits.sorted_by(hit => hit.instrument[..]) }
+}
 
 // Bars that have the same hits are equal, since there's only one way to store those hits.
 pub type Bar { pub readonly instants: List<Instant> }
-  where every i in 1..instants.size { instants[i - 1].time.is_before(instants[i].time) }
+  claim times_rise(@instants)
+
+pub spec fn times_rise(instants: [Instant]) -> Bool {
+  every i in 0..instants.size {
+    every j in 0..i { instants[j].time.is_before(instants[i].time) }
+  }
+}
+
+pub spec fn hits_in(instants: [Instant]) -> [Hit] { instants.flat_map(instant => instant.hits) }
 
 // Lines up hits that come in any order.
 pub fn Bar.new(hits: [Hit]) -> Bar {
+  proved require has_no_double(hits)
+
   // No hit is lost, moved or made up.
   claim every hit in hits {
     any instant in result.instants { instant.time == hit.time and instant.hits.has(hit) }
@@ -21,6 +54,9 @@ pub fn Bar.new(hits: [Hit]) -> Bar {
     every hit in instant.hits { hit.time == instant.time and hits.has(hit) }
   }
 
+  // And none is doubled.
+  claim is_permutation(hits_in(result.instants), hits)
+
   groups = hits.group_by(hit => hit.time)
   var instants = List<Instant>()
   for time, together in groups {
@@ -29,25 +65,50 @@ pub fn Bar.new(hits: [Hit]) -> Bar {
         or any instant in instants { instant.time == hit.time and instant.hits.has(hit) }
     }
 
-    instants.push(Instant { time, hits: together.sorted_by(hit => hit.instrument[..]) })
+    invariant every instant in instants { not _rest.has(instant.time) }
+    invariant instants.all_distinct(instant => instant.time)
+
+    instants.push(Instant(time, together))
   }
 
+  proof times_can_be_sorted(instants)
   instants.sort_with((a, b) => a.time.is_before(b.time))
+  proof sorted_times_rise(instants)
+  proof each_hit_is_listed_once(instants)
+  prove every instant in instants {
+    every hit in instant.hits { hits.has(hit) }
+  }
+
+  proof same_hits_once_each(hits_in(instants), hits)
   Bar { instants }
 }
 
-pub fn Bar.hits(self) -> List<Hit> { @instants.flat_map(instant => instant.hits) }
+pub fn Bar.hits(self) -> List<Hit> {
+  claim result == hits_in(@instants)
+
+  @instants.flat_map(instant => instant.hits)
+}
+
+// Folding compares bars by `==`, which is therefore the same as comparing what they play.
+pub proof fn equal_hits_make_equal_bars(a: Bar, b: Bar) {
+  require every hit: Hit { hits_in(a.instants).has(hit) == hits_in(b.instants).has(hit) }
+  claim a == b
+
+  instants_are_shared(a, b)
+  instants_are_shared(b, a)
+  same_members_sorted(a.instants, b.instants, (x, y) => x.time.is_before(y.time))
+}
 
 // What's played in place of one span of a bar.
-pub data Fill { span: Span, instants: List<Instant> }
-  where every instant in instants { span.has(instant.time) }
+pub data Fill { span: Span, bar: Bar }
+  where every instant in bar.instants { span.has(instant.time) }
 
 pub fn Bar.with_fill(self, fill: Fill) -> Bar {
   // Inside the span there's the fill and nothing else. Outside it, nothing is added or lost.
   claim every instant: Instant {
     result.instants.has(instant)
       == if fill.span.has(instant.time) {
-        fill.instants.has(instant)
+        fill.bar.instants.has(instant)
       } else {
         @instants.has(instant)
       }
@@ -55,5 +116,6 @@ pub fn Bar.with_fill(self, fill: Fill) -> Bar {
 
   earlier = @instants.filter(instant => instant.time.is_before(fill.span.start))
   later = @instants.filter(instant => not instant.time.is_before(fill.span.end))
-  Bar { instants: earlier + fill.instants + later }
+  proof fill_fits_between(earlier, fill, later)
+  Bar { instants: earlier + fill.bar.instants + later }
 }

@@ -51,6 +51,10 @@ pub proof fn equal_times_are_equal_values(a: Fraction, b: Fraction) {
   }
 }
 
+pub proof fn times_are_ordered(a: Fraction, b: Fraction, c: Fraction) {
+  claim if a.is_before(c) { a.is_before(b) or b.is_before(c) }
+}
+
 // Whether this comes less than an eighth of a bar after `earlier`.
 pub fn Fraction.is_soon_after(self, earlier: Fraction) -> Bool {
   claim result
@@ -87,9 +91,24 @@ pub fn Span.step(self, index: Int, steps: Int) -> Fraction? {
     time.numerator * (scale * steps) == (start * steps + (end - start) * index) * time.denominator
   }
 
+  claim if result is some(time) { @has(time) }
+
   common = try @start.denominator.checked_mul(@end.denominator)
   denominator = try common.checked_mul(steps)
   from = @start.numerator * @end.denominator
   to = @end.numerator * @start.denominator
-  Fraction(from * steps + (to - from) * index, denominator)
+  numerator = from * steps + (to - from) * index
+  prove from * steps <= numerator < to * steps
+  time = Fraction(numerator, denominator)
+  proof scaling_keeps_the_order(time, numerator, @start, @end.denominator * steps)
+  proof scaling_keeps_the_order(time, numerator, @end, @start.denominator * steps)
+  time
+}
+
+// No two steps of a row fall together.
+pub proof fn steps_rise(span: Span, earlier: Int, later: Int, steps: Int) {
+  require 0 <= earlier < later < steps
+  claim if span.step(earlier, steps) is some(a) and span.step(later, steps) is some(b) {
+    a.is_before(b)
+  }
 }

@@ -5,6 +5,14 @@ import ./source { Line }
 
 data Row { instrument: Text, bars: List<List<Hit>> }
 
+// What one row plays in one bar: hits on its own instrument, inside the span, one after another.
+spec fn is_one_part(hits: [Hit], instrument: Str, span: Span) -> Bool {
+  (every hit in hits { hit.instrument == instrument and span.has(hit.time) })
+    and every i in 0..hits.size {
+      every j in 0..i { hits[j].time.is_before(hits[i].time) }
+    }
+}
+
 pub fn is_row(line: Line) -> Bool { line.text.has('|') }
 
 pub fn instrument_of(row: Line) -> Text { row.read_name(row.text.cut('|').0) }
@@ -13,6 +21,8 @@ fn is_mark(c: Char) -> Bool { c is 'a'..='z' | 'A'..='Z' }
 
 // The steps between two bar lines divide `span` equally. Spaces don't count.
 fn read_steps(line: Line, instrument: Str, text: Str, span: Span) -> List<Hit> {
+  claim if succeeds { is_one_part(result, instrument, span) }
+
   steps = text.char_list().filter(c => not c.is_space())
   if steps.is_empty() {
     fail line.mistake("a bar has no steps: write |.| for a silent one")
@@ -20,6 +30,11 @@ fn read_steps(line: Line, instrument: Str, text: Str, span: Span) -> List<Hit> {
 
   var hits = List<Hit>()
   for index, mark in steps {
+    invariant is_one_part(hits, instrument, span)
+    invariant every hit in hits {
+      any at in 0..index { span.step(at, steps.size) == hit.time }
+    }
+
     if mark is '.' | '-' { continue }
     if not is_mark(mark) {
       fail line.mistake("'{mark}' isn't a step: use a letter for a hit, and . or - for a rest")
@@ -27,6 +42,12 @@ fn read_steps(line: Line, instrument: Str, text: Str, span: Span) -> List<Hit> {
 
     time = span.step(index, steps.size)
       else fail line.mistake("these steps are too fine for a fraction of 64-bit numbers")
+    prove every at in 0..index {
+      if span.step(at, steps.size) is some(earlier) { earlier.is_before(time) }
+    } by {
+      fraction.steps_rise(span, at, index, steps.size)
+    }
+
     hits.push(Hit { time, instrument, mark })
   }
 
@@ -35,8 +56,12 @@ fn read_steps(line: Line, instrument: Str, text: Str, span: Span) -> List<Hit> {
 
 // Reads hits that give their own times, as in `x@0 x@5/11`.
 fn read_timed_hits(line: Line, instrument: Str, text: Str, span: Span) -> List<Hit> {
+  claim if succeeds { is_one_part(result, instrument, span) }
+
   var hits = List<Hit>()
   for word in text.words() {
+    invariant is_one_part(hits, instrument, span)
+
     (before, after) = word.cut('@')
     marks = before.char_list()
     if marks.size != 1 or not is_mark(marks[0]) or after is none {
@@ -59,21 +84,62 @@ fn read_timed_hits(line: Line, instrument: Str, text: Str, span: Span) -> List<H
 }
 
 fn read_hits(line: Line, instrument: Str, text: Str, span: Span) -> List<Hit> {
+  claim if succeeds { is_one_part(result, instrument, span) }
+
   if text.has('@') { return read_timed_hits(line, instrument, text, span) }
   read_steps(line, instrument, text, span)
 }
 
 fn read_row(line: Line, span: Span) -> Row {
+  claim if succeeds {
+    every hits in result.bars { is_one_part(hits, result.instrument, span) }
+  }
+
   instrument = instrument_of(line)
   (_, rest) = line.text.cut('|')
   inside = rest?.strip_suffix("|") else fail line.mistake("a row has to end with |")
-  Row { instrument, bars: inside.split('|').map(text => read_hits(line, instrument, text, span)) }
+  var parts = List<List<Hit>>()
+  for text in inside.split('|') {
+    invariant every hits in parts { is_one_part(hits, instrument, span) }
+
+    parts.push(read_hits(line, instrument, text, span))
+  }
+
+  Row { instrument, bars: parts }
+}
+
+// The rows are for different instruments, and have the same number of bars.
+spec fn are_parallel(rows: [Row], span: Span) -> Bool {
+  rows.all_distinct(row => row.instrument) and every row in rows {
+    row.bars.size == rows[0].bars.size
+      and every hits in row.bars { is_one_part(hits, row.instrument, span) }
+  }
+}
+
+proof fn rows_have_no_double(rows: [Row], span: Span, index: Int) {
+  require are_parallel(rows, span), every row in rows { 0 <= index < row.bars.size }
+
+  spec hits = rows.flat_map(row => row.bars[index])
+  claim bars.has_no_double(hits)
+  claim every hit in hits {
+    any row in rows { row.instrument == hit.instrument }
+  }
+
+  if rows.last() is some(last) {
+    earlier = rows[..rows.size - 1]
+    rows_have_no_double(earlier, span, index)
+    prove hits == earlier.flat_map(row => row.bars[index]) + last.bars[index]
+    prove is_one_part(last.bars[index], last.instrument, span)
+  }
 }
 
 // Lines up rows that are played together. A block with no rows is one silent bar.
 pub fn read_block(lines: [Line], span: Span) -> List<Bar> {
   var rows = List<Row>(), instruments = Set<Text>()
   for line in lines {
+    invariant every row in rows { instruments.has(row.instrument) }
+    invariant are_parallel(rows, span)
+
     row = read_row(line, span)
     if instruments.has(row.instrument) {
       fail line.mistake("{row.instrument} already has a row in this block")
@@ -89,5 +155,8 @@ pub fn read_block(lines: [Line], span: Span) -> List<Bar> {
   }
 
   top = rows.first() else return [Bar([])]
-  List.filled_by(top.bars.size, index => Bar(rows.flat_map(row => row.bars[index])))
+  List.filled_by(top.bars.size, index => {
+    proof rows_have_no_double(rows, span, index)
+    Bar(rows.flat_map(row => row.bars[index]))
+  })
 }

@@ -95,7 +95,7 @@ fn Library.add(edit self, block: Block) {
       [bar] = filled else fail line.mistake("a fill's rows can only have one pair of bar lines")
 
       // allow(slow-guard): It's one pass over each fill, as it's read.
-      @fills[name] = Fill { span, instants: bar.instants }
+      @fills[name] = Fill { span, bar }
     }
   }
 }

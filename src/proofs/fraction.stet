@@ -1,4 +1,4 @@
-// The number theory behind lowest terms.
+// The arithmetic behind lowest terms and the order of times.
 part of fraction
 
 proof fn multiple_divides(factor: Int, times: Int) {
@@ -72,4 +72,10 @@ proof fn lowest_terms_are_unique(a: Int, b: Int, c: Int, d: Int) {
     difference_is_in_lowest_terms(c, d)
     lowest_terms_are_unique(a, b - a, c, d - c)
   }
+}
+
+// Two times can be compared by their numerators over a common denominator.
+proof fn scaling_keeps_the_order(time: Fraction, numerator: Int, other: Fraction, scale: Int) {
+  require scale >= 1, time.numerator * (other.denominator * scale) == numerator * time.denominator
+  claim time.is_before(other) == (numerator < other.numerator * scale)
 }
