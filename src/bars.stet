@@ -100,8 +100,18 @@ pub proof fn equal_hits_make_equal_bars(a: Bar, b: Bar) {
 }
 
 // What's played in place of one span of a bar.
-pub data Fill { span: Span, bar: Bar }
-  where every instant in bar.instants { span.has(instant.time) }
+pub type Fill { pub readonly span: Span, pub readonly bar: Bar }
+  claim @bar.is_inside(@span)
+
+pub spec fn Bar.is_inside(self, span: Span) -> Bool {
+  every instant in @instants { span.has(instant.time) }
+}
+
+pub fn Fill.new(span: Span, bar: Bar) -> Fill {
+  proved require bar.is_inside(span)
+
+  Fill { span, bar }
+}
 
 pub fn Bar.with_fill(self, fill: Fill) -> Bar {
   // Inside the span there's the fill and nothing else. Outside it, nothing is added or lost.

@@ -121,6 +121,7 @@ proof fn rows_have_no_double(rows: [Row], span: Span, index: Int) {
 
   spec hits = rows.flat_map(row => row.bars[index])
   claim bars.has_no_double(hits)
+  claim every hit in hits { span.has(hit.time) }
   claim every hit in hits {
     any row in rows { row.instrument == hit.instrument }
   }
@@ -133,8 +134,10 @@ proof fn rows_have_no_double(rows: [Row], span: Span, index: Int) {
   }
 }
 
-// Lines up rows that are played together. A block with no rows is one silent bar.
-pub fn read_block(lines: [Line], span: Span) -> List<Bar> {
+// Reads a row from each line.
+fn read_rows(lines: [Line], span: Span) -> List<Row> {
+  claim if succeeds { result.size == lines.size and are_parallel(result, span) }
+
   var rows = List<Row>(), instruments = Set<Text>()
   for line in lines {
     invariant every row in rows { instruments.has(row.instrument) }
@@ -154,9 +157,43 @@ pub fn read_block(lines: [Line], span: Span) -> List<Bar> {
     rows.push(row)
   }
 
+  rows
+}
+
+// The bar has the hits that the rows have at `index`, each once, and no others.
+spec fn has_just(bar: Bar, rows: [Row], index: Int) -> Bool {
+  (every row in rows { 0 <= index < row.bars.size })
+    and is_permutation(bars.hits_in(bar.instants), rows.flat_map(row => row.bars[index]))
+}
+
+fn line_up(rows: [Row], span: Span, index: Int) -> Bar {
+  proved require are_parallel(rows, span), every row in rows { 0 <= index < row.bars.size }
+  claim has_just(result, rows, index) and result.is_inside(span)
+
+  proof rows_have_no_double(rows, span, index)
+  hits = rows.flat_map(row => row.bars[index])
+  bar = Bar(hits)
+  prove every instant in bar.instants { span.has(instant.time) } by {
+    prove hits.has(instant.hits[0])
+  }
+
+  bar
+}
+
+// Lines up rows that are played together. A block with no rows is one silent bar.
+pub fn read_block(lines: [Line], span: Span) -> List<Bar> {
+  claim if succeeds {
+    every bar in result { bar.is_inside(span) }
+  }
+
+  // No row is cut short, and no hit changes its bar.
+  claim if read_rows(lines, span) returns rows {
+    succeeds
+      and (every row in rows { row.bars.size == result.size })
+      and every index, bar in result { has_just(bar, rows, index) }
+  }
+
+  rows = read_rows(lines, span)
   top = rows.first() else return [Bar([])]
-  List.filled_by(top.bars.size, index => {
-    proof rows_have_no_double(rows, span, index)
-    Bar(rows.flat_map(row => row.bars[index]))
-  })
+  List.filled_by(top.bars.size, index => line_up(rows, span, index))
 }

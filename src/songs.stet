@@ -93,9 +93,7 @@ fn Library.add(edit self, block: Block) {
       name = @new_name(line, word)
       filled = rows.read_block(block.rows, span)
       [bar] = filled else fail line.mistake("a fill's rows can only have one pair of bar lines")
-
-      // allow(slow-guard): It's one pass over each fill, as it's read.
-      @fills[name] = Fill { span, bar }
+      @fills[name] = Fill(span, bar)
     }
   }
 }
