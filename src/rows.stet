@@ -19,11 +19,21 @@ pub fn instrument_of(row: Line) -> Text { row.read_name(row.text.cut('|').0) }
 
 fn is_mark(c: Char) -> Bool { c is 'a'..='z' | 'A'..='Z' }
 
-// The steps between two bar lines divide `span` equally. Spaces don't count.
-fn read_steps(line: Line, instrument: Str, text: Str, span: Span) -> List<Hit> {
+// The steps between two bar lines divide `span` equally.
+fn read_steps(line: Line, instrument: Str, steps: [Char], span: Span) -> List<Hit> {
   claim if succeeds { is_one_part(result, instrument, span) }
 
-  steps = text.char_list().filter(c => not c.is_space())
+  // Every step but a rest is a hit, at that step's time and with its mark, and there's no other.
+  claim if succeeds {
+    every index, mark in steps {
+      mark is '.' | '-' or any hit in result {
+        hit.mark == mark and span.step(index, steps.size) == hit.time
+      }
+    }
+  }
+
+  claim if succeeds { result.size == steps.count(mark => mark is not '.' | '-') }
+
   if steps.is_empty() {
     fail line.mistake("a bar has no steps: write |.| for a silent one")
   }
@@ -31,6 +41,12 @@ fn read_steps(line: Line, instrument: Str, text: Str, span: Span) -> List<Hit> {
   var hits = List<Hit>()
   for index, mark in steps {
     invariant is_one_part(hits, instrument, span)
+    invariant hits.size == steps[..index].count(step => step is not '.' | '-')
+    invariant every at, step in steps[..index] {
+      step is '.' | '-'
+        or any hit in hits { hit.mark == step and span.step(at, steps.size) == hit.time }
+    }
+
     invariant every hit in hits {
       any at in 0..index { span.step(at, steps.size) == hit.time }
     }
@@ -58,8 +74,11 @@ fn read_steps(line: Line, instrument: Str, text: Str, span: Span) -> List<Hit> {
 fn read_timed_hits(line: Line, instrument: Str, text: Str, span: Span) -> List<Hit> {
   claim if succeeds { is_one_part(result, instrument, span) }
 
+  claim if succeeds { result.size == text.word_list().size }
+
   var hits = List<Hit>()
   for word in text.words() {
+    invariant hits.size + _rest.remaining().size == text.word_list().size
     invariant is_one_part(hits, instrument, span)
 
     (before, after) = word.cut('@')
@@ -87,7 +106,7 @@ fn read_hits(line: Line, instrument: Str, text: Str, span: Span) -> List<Hit> {
   claim if succeeds { is_one_part(result, instrument, span) }
 
   if text.has('@') { return read_timed_hits(line, instrument, text, span) }
-  read_steps(line, instrument, text, span)
+  read_steps(line, instrument, text.char_list().filter(c => not c.is_space()), span)
 }
 
 fn read_row(line: Line, span: Span) -> Row {
