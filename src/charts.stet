@@ -129,10 +129,15 @@ fn Page.draw_bar(self, kit: Kit, bar: Bar, stickings: [Sticking]) -> Text {
 }
 
 fn draw(kit: Kit, song: Song) -> Chart {
+  claim result.is_playable == every bar in song.bars { limbs.can_play_bar(kit, bar) }
+
   names = List.filled_by(song.bars.size, bar_name)
   page = Page(kit, song)
   var patterns = "", flagged = List<Text>()
   for number, use in find_uses(song) {
+    invariant flagged.is_empty()
+      == every done in song.bars[..number] { limbs.can_play_bar(kit, done) }
+
     bar = song.bars[number]
     stickings = limbs.assign(kit, bar)
     if stickings.has(none) { flagged.push(names[number]) }
@@ -155,6 +160,10 @@ fn draw(kit: Kit, song: Song) -> Chart {
 pub fn make(kit: Kit, input: [u8]) -> Chart {
   // This holds because the chart is read back before it's returned.
   claim if succeeds { songs.read(result.text) == songs.read(input) }
+
+  claim if succeeds and songs.read(input) returns song {
+    result.is_playable == every bar in song.bars { limbs.can_play_bar(kit, bar) }
+  }
 
   song = songs.read(input)
   kit.check_instruments(input)

@@ -24,6 +24,13 @@ pub spec fn is_right(kit: Kit, hits: [Hit], sticking: Sticking) -> Bool {
   }
 }
 
+// Some choice of limbs plays each of the bar's instants.
+pub spec fn can_play_bar(kit: Kit, bar: Bar) -> Bool {
+  every instant in bar.instants {
+    any limbs: List<Limb> { can_play(kit, instant.hits, limbs) }
+  }
+}
+
 // For each limb that has only just struck, the index of the instant when it did.
 type Recent = Map<Limb, Int>
 
@@ -64,6 +71,7 @@ fn search(kit: Kit, hits: [Hit], recent: Recent, chosen: [Limb]) -> Sticking {
 pub fn assign(kit: Kit, bar: Bar) -> List<Sticking> {
   claim result.size == bar.instants.size
   claim every i in 0..result.size { is_right(kit, bar.instants[i].hits, result[i]) }
+  claim result.has(none) == not can_play_bar(kit, bar)
 
   var stickings = List<Sticking>(), recent = Map<Limb, Int>()
   for index, instant in bar.instants {

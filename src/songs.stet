@@ -12,8 +12,14 @@ pub data Song { bars: List<Bar>, order: List<Int> }
 
 // Gives each different bar the next number.
 type BarNumbers { numbers: Map<Bar, Int> = Map() }
+  claim every index, entry in @numbers.entry_list() { entry.value == index }
 
 fn BarNumbers.number(edit self, bar: Bar) -> Int {
+  // The number stands for this bar, and the numbers that were given before keep their bars.
+  claim @numbers.keys().get(result) == bar
+  claim (old @numbers).keys().is_prefix_of(@numbers.keys())
+  claim @numbers.size == (old @numbers).size + Int(not (old @numbers).has(bar))
+
   next = @numbers.size
   @numbers.get_or_insert(bar, next)
 }
