@@ -1,11 +1,10 @@
 // Compares generated songs with a model that counts whole ticks, and reads their charts by eye, a
 // column at a time. Neither uses the program's fractions, parser or search.
+import ./by_eye
 import ./charts
 import ./generated { Played, Typed, TypedKit, ticks_per_bar }
 import ./kits
 import ./songs
-
-const limb_titles = ["right hand", "left hand", "right foot", "left foot"]
 
 fn read_by_program(text: Str) -> Played {
   song = songs.read(text)
@@ -31,35 +30,30 @@ fn has_assignment(needs: [List<Int>], busy: [Int]) -> Bool {
   first.any(limb => not busy.has(limb) and has_assignment(needs[1..], busy + [limb]))
 }
 
-// The limb that's shown for the hit in this column of the row at `at`.
-fn shown_limb(lines: [Str], at: Int, column: Int) -> Int? {
-  title = try lines[at].cut('#').1
-  limb_titles.find_where(whole => whole == title.trim()) else "RLrl".find(lines[at + 1][column])
+fn is_impossible(kit: TypedKit, moment: [by_eye.Hit]) -> Bool {
+  not has_assignment(moment.map(hit => kit.limbs(hit.tap.1)), [])
 }
 
-// Returns whether any column is flagged.
-fn expect_right_limbs(lines: [Str], kit: TypedKit) -> Bool {
-  var hit_rows = Map<Int, List<Int>>(), flags = Set<Int>()
-  for at, line in lines {
-    for column in 5..(line.find_last('|') else line.size) {
-      if line[column] == '!' { _ = flags.add(column) }
-      if line[4] == '|' and line[column] is 'x' | 'X' {
-        hit_rows.get_or_insert(column, []).push(at)
-      }
+fn explanation(kit: TypedKit, moment: [by_eye.Hit]) -> Text {
+  tick = moment[0].tap.0
+  common = tick.gcd(ticks_per_bar)
+  time = if tick == 0 { "0" } else { "{tick / common}/{ticks_per_bar / common}" }
+  needs = moment.map(hit => "{hit.tap.1} ({kit.codes(hit.tap.1)})")
+  "  # impossible at {time}: {needs.join(", ")}"
+}
+
+fn expect_right_limbs(pattern: by_eye.Pattern, kit: TypedKit) {
+  for moment in pattern.moments() {
+    limbs = moment.filter_map(hit => hit.limb)
+    expect Set.of(limbs).size == if is_impossible(kit, moment) { 0 } else { moment.size }
+    for hit in moment {
+      if hit.limb is some(limb) { expect kit.limbs(hit.tap.1).has(limb) }
     }
   }
 
-  expect flags.all(column => hit_rows.has(column))
-  for column, rows in hit_rows {
-    needs = rows.map(at => kit.limbs(lines[at][2..3]))
-    expect flags.has(column) == not has_assignment(needs, [])
-    if flags.has(column) { continue }
-    limbs = rows.filter_map(at => shown_limb(lines, at, column))
-    expect Set.of(limbs).size == rows.size
-    for index, limb in limbs { expect needs[index].has(limb) }
-  }
-
-  not flags.is_empty()
+  impossible = pattern.moments().filter(moment => is_impossible(kit, moment))
+  expect pattern.flagged_columns == impossible.map(moment => moment[0].column)
+  expect pattern.explanations == impossible.map(moment => explanation(kit, moment))
 }
 
 test "a printed column has a free limb for each hit, or is flagged because it can't" (
@@ -67,10 +61,32 @@ test "a printed column has a free limb for each hit, or is flagged because it ca
   kit: TypedKit,
 ) {
   chart = chart_of(song, kit)
-  lines = chart.text.lines()
-  patterns = lines.split_where(line => line.is_empty())
-  flagged = patterns[1..].filter(pattern => expect_right_limbs(pattern[1..], kit))
+  shown = by_eye.read(chart.text)
+  for pattern in shown.patterns { expect_right_limbs(pattern, kit) }
+
+  flagged = shown.patterns.filter(pattern => not pattern.flagged_columns.is_empty())
+  names = flagged.map(pattern => pattern.name).join(", ")
   expect chart.is_playable == flagged.is_empty()
+  expect shown.summary[1..].join("\n")
+    == if flagged.is_empty() { "" } else { "# ! marks impossible moments in {names}" }
+}
+
+// Hits are in one column just when they sound together, and later ones are further right.
+fn expect_lined_up(pattern: by_eye.Pattern) {
+  var previous = -1
+  for moment in pattern.moments() {
+    expect moment.all(hit => hit.column == moment[0].column) and previous < moment[0].column
+    previous = moment[0].column
+  }
+}
+
+test "a chart that's read by eye has the model's hits, lined up" (song: Typed, kit: TypedKit) {
+  shown = by_eye.read(chart_of(song, kit).text)
+  played = song.played()
+  expect shown.patterns.map(pattern => pattern.hits().map(hit => hit.tap)) == played.bars
+  expect shown.order == played.order.map(number => shown.patterns[number].name)
+  expect Set.of(shown.order).size == played.bars.size
+  for pattern in shown.patterns { expect_lined_up(pattern) }
 }
 
 test "a damaged song is refused or charted, and never crashes" (position: u16, byte: u8?) {

@@ -1,0 +1,147 @@
+// Reads a printed chart of a generated song as a drummer would, with none of the program's code.
+// So a slip in the program's reader can't hide one in its writer.
+import ./generated { Tap, ticks_per_bar }
+
+const limb_titles = ["right hand", "left hand", "right foot", "left foot"]
+const limb_letters = "RLrl"
+const first_column = 5  // After `  a |`.
+
+pub data Hit { tap: Tap, column: Int, limb: Int? = none }
+
+// `steps` is none for a row of timed hits.
+pub data Row { drum: Text, steps: Int?, hits: List<Hit> }
+
+pub data Pattern {
+  name: Text,
+  note: Text,
+  rows: List<Row>,
+  flagged_columns: List<Int>,
+  explanations: List<Text>,
+}
+
+// `order` has the name of each bar that's played.
+pub data Chart { summary: List<Text>, order: List<Text>, patterns: List<Pattern> }
+
+fn number(text: Str) -> Int { text.to_int() else panic("'{text}' isn't a number") }
+
+fn tick_of(time: Str) -> Int {
+  (above, below) = time.cut('/')
+  expect ticks_per_bar % number(below else "1") == 0
+  ticks_per_bar / number(below else "1") * number(above)
+}
+
+// The columns of a line that aren't blank, from the first step on.
+fn inked_columns(line: Str) -> List<Int> {
+  List.filled_by(line.size, column => column)[first_column..].filter(column => line[column] != ' ')
+}
+
+fn read_row(line: Str) -> Row {
+  expect line.starts_with("  ") and line[3..first_column] == " |"
+  drum = line[2..3]
+  cells = line.cut_last('|').0
+  columns = inked_columns(cells)
+  if cells.has('@') {
+    hits = columns.filter(column => cells.get(column + 1) == '@').map(column => {
+      tick = tick_of(cells[column + 2..].cut(' ').0)
+      Hit { tap: (tick, drum, cells[column..column + 1]), column }
+    })
+
+    return Row { drum, steps: none, hits }
+  }
+
+  expect ticks_per_bar % columns.size == 0
+  var hits = List<Hit>()
+  for step, column in columns {
+    tap: Tap = (ticks_per_bar / columns.size * step, drum, cells[column..column + 1])
+    if tap.2 != "." { hits.push(Hit { tap, column }) }
+  }
+
+  Row { drum, steps: columns.size, hits }
+}
+
+// A row's comment names its one limb, or else is a key to the letters in the line below it.
+fn read_limbs(edit row: Row, comment: Str, below: Str?, flagged_columns: [Int]) {
+  if limb_titles.find_where(title => title == comment) is some(limb) {
+    for edit hit in row.hits {
+      if not flagged_columns.has(hit.column) { hit.limb = limb }
+    }
+
+    expect row.hits.any(hit => hit.limb is not none)
+    return
+  }
+
+  letters = below else panic("a key has no letters below it")
+  expect letters.starts_with("  #  ")
+  for column in inked_columns(letters) {
+    edit hit =
+      row.hits.first_where(hit => hit.column == column) else panic("a letter has no hit above it")
+    hit.limb = limb_letters.find(letters[column]) else panic("a letter isn't a limb's")
+  }
+
+  used = [0, 1, 2, 3].filter(limb => row.hits.any(hit => hit.limb == limb))
+  expect used.size > 1
+  expect comment
+    == used.map(limb => "{limb_letters[limb..limb + 1]} {limb_titles[limb]}").join(", ")
+}
+
+fn read_pattern(lines: [Str]) -> Pattern {
+  (heading, some(note)) = lines[0].cut_text("  # ") else panic("a heading has no note")
+  name = heading.strip_prefix("pattern ") else panic("a pattern has no heading")
+  end = lines.find_where(line => line.has('!')) else lines.size
+  flagged_columns = if end < lines.size { inked_columns(lines[end]) } else { [] }
+  expect flagged_columns.all(column => lines[end][column] == '!')
+
+  var rows = List<Row>(), at = 1
+  while at < end {
+    var row = read_row(lines[at])
+    comment = lines[at].cut_text("|  # ").1
+    at += 1
+    if comment is some(text) {
+      read_limbs(edit row, text, lines[at..end].first(), flagged_columns)
+      if text.has(',') { at += 1 }
+    }
+
+    rows.push(row)
+  }
+
+  explanations = lines[min(end + 1, lines.size)..].map(line => Text(line))
+  Pattern { name, note, rows, flagged_columns, explanations }
+}
+
+// Plays words from `at` up to the bracket that closes their group, or to the end.
+fn play(words: [Str], edit at: Int) -> List<Text> {
+  var order = List<Text>(), phrase_start = 0
+  while words.get(at) is some(word) {
+    at += 1
+    if word == ")" { break }
+    if word.strip_prefix("x") is some(times) {
+      order.append(order[phrase_start..].repeat(number(times) - 1))
+    } else {
+      phrase_start = order.size
+      if word == "(" { order.append(play(words, edit at)) } else { order.push(word) }
+    }
+  }
+
+  order
+}
+
+pub fn read(text: Str) -> Chart {
+  lines = text.lines()
+  blocks = lines.split_where(line => line.is_empty())
+  summary = blocks[0].filter(line => not line.starts_with("play ")).map(line => Text(line))
+  form = blocks[0].filter_map(line => line.strip_prefix("play ")).join(" ")
+  expect form.count("(") == form.count(")")
+
+  spaced = form.replace("(", "( ").replace(")", " )")
+  words = spaced.words().list()
+  var at = 0
+  order = play(words, edit at)
+  expect at == words.size
+  Chart { summary, order, patterns: blocks[1..].map(read_pattern) }
+}
+
+// In order of time, and then of instrument.
+pub fn Pattern.hits(self) -> List<Hit> { @rows.flat_map(row => row.hits).sorted_by(hit => hit.tap) }
+
+// The hits at each time.
+pub fn Pattern.moments(self) -> List<List<Hit>> { @hits().group_by(hit => hit.tap.0).values() }
