@@ -89,6 +89,66 @@ test "a chart that's read by eye has the model's hits, lined up" (song: Typed, k
   for pattern in shown.patterns { expect_lined_up(pattern) }
 }
 
+// The fewest steps that have all of these hits, unless that's over 96.
+fn fewest_steps(hits: [by_eye.Hit]) -> Int? {
+  var step_size = ticks_per_bar
+  for hit in hits { step_size = step_size.gcd(hit.tap.0) }
+  steps = ticks_per_bar / step_size
+  if steps <= 96 { steps } else { none }
+}
+
+fn note_on(order: [Text], name: Str) -> Text {
+  first = (order.find(name) else panic("a pattern isn't played")) + 1
+  times = order.count(played => played == name)
+  if times == 1 { "bar {first}" } else { "{times} times, first at bar {first}" }
+}
+
+test "a chart counts its bars, and has its rows in the kit's order and their fewest steps" (
+  song: Typed,
+  kit: TypedKit,
+) {
+  shown = by_eye.read(chart_of(song, kit).text)
+  expect shown.summary[0]
+    == "# {shown.order.size.with_noun("bar", "bars")}, {shown.patterns.size} different"
+  for pattern in shown.patterns {
+    expect pattern.note == note_on(shown.order, pattern.name)
+    expect pattern.rows.map(row => row.drum)
+      == kit.drums().filter(drum => pattern.hits().any(hit => hit.tap.1 == drum))
+    for row in pattern.rows { expect row.steps == fewest_steps(row.hits) }
+  }
+}
+
+// Limbs that have rested for an eighth of a bar come first, in the kit's order. Then come the
+// others, longest rested first.
+fn by_preference(limbs: [Int], tick: Int, last_struck: Map<Int, Int>) -> List<Int> {
+  limbs.sorted_by(limb => match last_struck.get(limb) {
+    some(struck) if tick - struck < ticks_per_bar / 8 => struck
+    else => -1
+  })
+}
+
+test "the first instrument by name gets the limb that it prefers, if the rest can be played" (
+  song: Typed,
+  kit: TypedKit,
+) {
+  for pattern in by_eye.read(chart_of(song, kit).text).patterns {
+    var last_struck = Map<Int, Int>()
+    for moment in pattern.moments().filter(moment => not is_impossible(kit, moment)) {
+      tick = moment[0].tap.0
+      needs = moment.map(hit => by_preference(kit.limbs(hit.tap.1), tick, last_struck))
+      var busy = List<Int>()
+      for index, limbs in needs {
+        limb = limbs.first_where(
+          limb => not busy.has(limb) and has_assignment(needs[index + 1..], busy + [limb])
+        ) else panic("the moment can be played")
+        expect moment[index].limb == limb
+        busy.push(limb)
+        last_struck[limb] = tick
+      }
+    }
+  }
+}
+
 test "a damaged song is refused or charted, and never crashes" (position: u16, byte: u8?) {
   var text = copy "pattern p\na |xx|X.o|\nb |x@1/7|.|\nfill f from 1/3 to 3/4 # c\nb |xxx|\nplay (p x2 p+f) x3".bytes
   at = Int(position) % text.size
