@@ -5,6 +5,7 @@ import ./charts
 import ./generated { Played, Typed, TypedKit, ticks_per_bar }
 import ./kits
 import ./songs
+import ./source { Mistake }
 
 fn read_by_program(text: Str) -> Played {
   song = songs.read(text)
@@ -147,6 +148,33 @@ test "the first instrument by name gets the limb that it prefers, if the rest ca
       }
     }
   }
+}
+
+// What's added to the end of a row, or in front of it.
+table Slip         | before: Str | after: Str {
+  bad_step         | ""          | "?|"
+  bad_time         | ""          | "x@2|"
+  no_last_bar_line | ""          | "x"
+  bad_name         | "my "       | ""
+  not_in_kit       | "z"         | ""
+}
+
+test "a slip in any row is refused with that row's line" (
+  song: Typed,
+  kit: TypedKit,
+  slip: Slip,
+  position: u16,
+  has_cr: Bool,
+) {
+  text = song.text()
+  var lines = text.lines().flat_map(line => [Text(line), "  # a comment | with a bar line"])
+  rows = List.filled_by(lines.size / 2, index => 2 * index).filter(index => lines[index].has('|'))
+  at = rows[position % rows.size]
+  lines[at] = slip.before + lines[at] + slip.after
+  expect charts.make(
+    kits.read(kit.text()),
+    lines.join(if has_cr { "\r\n" } else { "\n" }),
+  ) fails Mistake { line: at + 1, .. }
 }
 
 test "a damaged song is refused or charted, and never crashes" (position: u16, byte: u8?) {

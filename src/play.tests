@@ -22,10 +22,15 @@ table Wrong | text: Str                   | message: Str {
   early     | "(x2 1)"                    | "x2 has nothing before it to repeat"
   zero      | "1 x0"                      | "a repeat has to be x1 or more"
   huge      | "1 x99999999999999999999"   | "the song has too many bars to count"
+  one_more  | "1 x72057594037927935 1"    | "the song has too many bars to count"
   product   | "1 x9999999999 x9999999999" | "the song has too many bars to count"
 }
 
 test "a wrong play line is refused" {
   wrong = each(Wrong.all)
   expect order("1\n{wrong.text}") fails Mistake { line: 2, message: wrong.message }
+}
+
+test "of several groups that aren't closed, the innermost is named" {
+  expect order("(1\n2\n(3\n(4)") fails Mistake { line: 3, message: "this ( is never closed" }
 }

@@ -25,6 +25,12 @@ test "the same hits make the same bar, however they're typed" {
   expect block("a |x|") != block(each("a |X|", "b |x|", "a |.x|"))
 }
 
+test "any letter is a hit that's kept as typed, and tabs don't count" {
+  letters = "abcdefghijklmnopqrstuvwxyzABCDEFGHIJKLMNOPQRSTUVWXYZ"
+  expect block("a |{letters}|")[0].hits().map(hit => hit.mark) == letters.char_list()
+  expect block("a\t|x\t.\tx|") == block("a |x.x|")
+}
+
 test "a hit can give its own time" { expect block("a |X@0 o@2/6|x|") == block("a |Xo.|x|") }
 
 table Wrong  | text: Str         | message: Str {
@@ -38,7 +44,17 @@ table Wrong  | text: Str         | message: Str {
   mixed      | "b |x x@1/2|"     | "'x' isn't a timed hit, such as x@3/4"
   timed_rest | "b |.@1/2|"       | "'.@1/2' isn't a timed hit, such as x@3/4"
   too_late   | "b |x@1|"         | "x@1 has to be at 0 or later, and before 1"
+  two_marks  | "b |xo@1/2|"      | "'xo@1/2' isn't a timed hit, such as x@3/4"
+  backward   | "b |x@1/2 x@1/4|" | "x@1/4 has to be later than the hit before it"
   same_time  | "b |x@1/2 x@2/4|" | "x@2/4 has to be later than the hit before it"
+}
+
+test "a second row for an instrument is refused, wherever its first is" {
+  name = each("a", "b", "c")
+  expect block("a |x|\nb |x|\nc |x|\n{name} |x|") fails Mistake {
+    line: 4,
+    message: "{name} already has a row in this block",
+  }
 }
 
 test "a row with fewer bars than the one above is refused" {

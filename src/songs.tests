@@ -26,6 +26,11 @@ test "a play line says which patterns are played, and how often" {
   expect read(named) == read("play |xx|xx|.|.|xx|xx|.|.|.|\nsn |.|.|xxx|.x|.|.|xxx|.x|.|")
 }
 
+test "a name may begin with x, unless it's a count" {
+  name = each("x", "x2b", "xb2", "X2")
+  expect read("pattern {name}\nsn |x|\nplay {name} x2") == read("sn |x|x|")
+}
+
 const with_fills = """
   pattern groove
   hh |xxxx|
@@ -63,24 +68,30 @@ test "a fill's timed hits are times in the bar, and have to be inside the fill" 
   }
 }
 
-table Wrong | text: Str                             | line: Int        | message: Str {
-  stray     | "hh |x|\n\nsn x.x."                   | 3                | "expected pattern, fill, play or a row such as snare |. x . x|"
-  unplayed  | "pattern a\nsn |x|"                   | 1                | "a song with headings needs a play line"
-  cut_off   | "pattern a\n\nsn |x|\nplay a"         | 3                | "these rows need a heading, since the song has a play line"
-  unknown   | "pattern a\nplay a b"                 | 2                | "there's no pattern named b"
-  twice     | "pattern a\npattern a\nplay a"        | 2                | "the name a is already used"
-  count     | "pattern x2\nplay x2"                 | 1                | "x2 can't be a name, since it's a repeat count"
-  nameless  | "pattern\nplay a"                     | 1                | "a name is missing"
-  unused    | "pattern a\npattern b\nsn |x\nplay a" | 3                | "a row has to end with |"
-  lone_fill | "fill f from 0"                       | 1                | "a song with headings needs a play line"
-  no_fill   | "pattern a\nplay a+a"                 | 2                | "there's no fill named a"
-  dangling  | "pattern a\nplay a+"                  | 2                | "a name is missing"
-  only_fill | "fill f from 0\nplay f"               | 2                | "there's no pattern named f"
-  clash     | "fill a from 0\npattern a\nplay a"    | 2                | "the name a is already used"
-  no_span   | "fill f\nplay a"                      | 1                | "expected a heading such as fill roll from 1/2 to 3/4"
-  backward  | "fill f from 1/2 to 2/4\nplay a"      | 1                | "a fill has to start before it ends"
-  beat      | "fill f from 4\nplay a"               | 1                | "'4' isn't a time in a bar: use a fraction from 0 to 1, such as 3/4"
-  two_bars  | "fill f from 0\nsn |x|x|\nplay a"     | 1                | "a fill's rows can only have one pair of bar lines"
+table Wrong | text: Str                              | line: Int       | message: Str {
+  stray     | "hh |x|\n\nsn x.x."                    | 3               | "expected pattern, fill, play or a row such as snare |. x . x|"
+  unplayed  | "pattern a\nsn |x|"                    | 1               | "a song with headings needs a play line"
+  cut_off   | "pattern a\n\nsn |x|\nplay a"          | 3               | "these rows need a heading, since the song has a play line"
+  past_play | "pattern a\nplay a\nsn |x|"            | 3               | "these rows need a heading, since the song has a play line"
+  unknown   | "pattern a\nplay a b"                  | 2               | "there's no pattern named b"
+  twice     | "pattern a\npattern a\nplay a"         | 2               | "the name a is already used"
+  count     | "pattern x2\nplay x2"                  | 1               | "x2 can't be a name, since it's a repeat count"
+  nameless  | "pattern\nplay a"                      | 1               | "a name is missing"
+  unused    | "pattern a\npattern b\nsn |x\nplay a"  | 3               | "a row has to end with |"
+  lone_fill | "fill f from 0"                        | 1               | "a song with headings needs a play line"
+  no_fill   | "pattern a\nplay a+a"                  | 2               | "there's no fill named a"
+  dangling  | "pattern a\nplay a+"                   | 2               | "a name is missing"
+  only_fill | "fill f from 0\nplay f"                | 2               | "there's no pattern named f"
+  clash     | "fill a from 0\npattern a\nplay a"     | 2               | "the name a is already used"
+  late_fill | "pattern a\nfill a from 0\nplay a"     | 2               | "the name a is already used"
+  two_fills | "fill f from 0\nfill f from 0\nplay a" | 2               | "the name f is already used"
+  no_span   | "fill f\nplay a"                       | 1               | "expected a heading such as fill roll from 1/2 to 3/4"
+  no_from   | "fill f to 1/2\nplay a"                | 1               | "expected a heading such as fill roll from 1/2 to 3/4"
+  no_to     | "fill f from 0 for 1/2\nplay a"        | 1               | "expected a heading such as fill roll from 1/2 to 3/4"
+  two_ends  | "fill f from 0 to 1/2 3/4\nplay a"     | 1               | "expected a heading such as fill roll from 1/2 to 3/4"
+  backward  | "fill f from 1/2 to 2/4\nplay a"       | 1               | "a fill has to start before it ends"
+  beat      | "fill f from 4\nplay a"                | 1               | "'4' isn't a time in a bar: use a fraction from 0 to 1, such as 3/4"
+  two_bars  | "fill f from 0\nsn |x|x|\nplay a"      | 1               | "a fill's rows can only have one pair of bar lines"
   too_fine  | "fill f from 1/9000000000000000000\nsn |xx|\nplay a" | 2 | "these steps are too fine for a fraction of 64-bit numbers"
 }
 

@@ -51,7 +51,7 @@ pub fn Line.read_time(self, text: Str) -> Fraction {
 }
 
 test "lines keep their numbers, and lose their comments" {
-  expect lines("\u{feff}a # one\r\n  # two\r\n\r\n b")
+  expect lines("\u{feff}a # one # more\r\n  # two\r\n\r\n b")
     == [Line { number: 1, text: "a" }, Line { number: 3, text: "" }, Line { number: 4, text: "b" }]
   expect lines(['a', '\n', 0xff]) fails Mistake { line: 2, .. }
   expect lines("a |x|\rb |x|\r") fails Mistake { line: 1, .. }
@@ -60,5 +60,8 @@ test "lines keep their numbers, and lose their comments" {
 test "a name is one word, in any language" {
   line = Line { number: 7, text: "" }
   expect line.read_name(" große_Trommel-2 ") == "große_Trommel-2"
-  expect line.read_name(each("", "floor tom", "a+b", "a\u{1b}")) fails Mistake { line: 7, .. }
+  expect line.read_name(each("", "floor tom", "a+b", "a\u{1b}", "a\u{202e}")) fails Mistake {
+    line: 7,
+    ..,
+  }
 }
