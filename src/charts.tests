@@ -64,6 +64,11 @@ test "every impossible moment is explained, and every pattern that has one is na
     """
 }
 
+test "rows line up after a name in wide characters" {
+  chart = make(kits.read("太鼓: RH\nbd: RF"), "太鼓 |x|\nbd |x|")
+  expect chart.text.contains("\n  太鼓 |x") and chart.text.contains("\n  bd   |x")
+}
+
 test "an empty song has an empty chart" { expect chart_of("") == "# 0 bars, 0 different\n" }
 
 test "bars after Z have longer names" {

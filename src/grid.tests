@@ -13,6 +13,14 @@ test "three against four is drawn to scale, each row in its own steps" {
   ]
 }
 
+test "a grid that doesn't divide the usual width is widened, to stay to scale" {
+  expect drawn("a |xxxxx|") == ["x         ".repeat(5)]
+}
+
+test "rows end together, even if timed hits need more than the usual width" {
+  expect drawn("a |x|\nb |x@96/97|") == ["x".pad_end(55), "x@96/97 ".pad_start(55)]
+}
+
 test "rows with no readable grid in common are still in order" {
   expect drawn("a |xxxxxxxxxxx|\nb |xxxxxxxxxxxxx|") == [
     "x   x   x    x   x   x    x   x   x    x   x    ",

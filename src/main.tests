@@ -25,6 +25,8 @@ test "hits lists every hit in order" with scenarios {
     }
 
     expect run_command("hits -", input: "a |.x|") == CommandResult { stdout: "1 1/2 a x\n" }
+    expect run_command("hits -", input: "a |x|x|o|x|")
+      == CommandResult { stdout: "1 0 a x\n2 0 a x\n3 0 a o\n4 0 a x\n" }
   })
 }
 

@@ -36,3 +36,7 @@ test "the best repeat is found in any song of three bars" (bars: List<u8>) {
 test "a phrase starts as early as it can" {
   expect find_best([0, 1, 0, 1, 0]) == Repeat { start: 0, length: 2, saved: 2 }
 }
+
+test "of equal repeats the middle one is chosen, so that a long song is folded in halves" {
+  expect find_best(List.filled_by(18, at => at / 2)) == Repeat { start: 8, length: 1, saved: 1 }
+}

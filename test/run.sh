@@ -13,6 +13,13 @@ expect_exit() {
   [ "$code" = "$wanted" ] || { echo "$*: exited with $code, not $wanted: $(cat err)"; exit 1; }
 }
 
+expect_lost_output() {
+  code=0
+  "$PROGRAM" "$@" > /dev/full 2> err || code=$?
+  [ "$code" = 3 ] || { echo "$*: a full disk exited with $code, not 3"; exit 1; }
+  grep -q 'the output is incomplete' err
+}
+
 expect_same_hits() {
   "$PROGRAM" hits "$1" > first.hits
   "$PROGRAM" hits "$2" > second.hits
@@ -32,9 +39,8 @@ expect_exit 2 hits missing
 grep -q 'no such file' err
 
 if [ -w /dev/full ]; then
-  code=0
-  "$PROGRAM" hits "$examples/song.drums" > /dev/full 2> err || code=$?
-  [ "$code" = 3 ] || { echo "a full disk exited with $code, not 3"; exit 1; }
+  expect_lost_output hits "$examples/song.drums"
+  expect_lost_output chart "$examples/song.drums" --kit "$kit"
 fi
 
 # A million bars.
