@@ -9,6 +9,10 @@ pub data Line { number: Int, text: Text }
 
 pub fn Line.mistake(self, message: Str) -> Mistake { Mistake { line: @number, message } }
 
+// An editor may show a new line after any of these. Rows that they split would pass for one long
+// row, and a row that follows a comment would be lost in it.
+const other_line_breaks = ["\r", "\u{b}", "\u{85}", "\u{2028}", "\u{2029}"]
+
 // Keeps blank lines, since they end a block of rows, and drops those that only have a comment.
 pub fn lines(input: [u8]) -> List<Line> {
   var kept = List<Line>(), number = 0
@@ -16,8 +20,7 @@ pub fn lines(input: [u8]) -> List<Line> {
     number += 1
     text = bytes.utf8() else fail Mistake { line: number, message: "the line isn't UTF-8" }
 
-    // Rows that are split by a bare CR would pass for one long row.
-    if text.trim_end().has('\r') {
+    if other_line_breaks.any(line_break => text.trim_end().contains(line_break)) {
       fail Mistake { line: number, message: "lines have to end with LF or CR LF" }
     }
 
@@ -55,6 +58,14 @@ test "lines keep their numbers, and lose their comments" {
     == [Line { number: 1, text: "a" }, Line { number: 3, text: "" }, Line { number: 4, text: "b" }]
   expect lines(['a', '\n', 0xff]) fails Mistake { line: 2, .. }
   expect lines("a |x|\rb |x|\r") fails Mistake { line: 1, .. }
+}
+
+test "a row can't hide behind another kind of line break" {
+  line_break = each("\r", "\u{b}", "\u{85}", "\u{2028}", "\u{2029}")
+  expect lines("\n{each("a |x|", "# verse")}{line_break}b |x|") fails Mistake {
+    line: 2,
+    message: "lines have to end with LF or CR LF",
+  }
 }
 
 test "a name is one word, in any language" {
