@@ -66,12 +66,10 @@ pub fn Bar.new(hits: [Hit]) -> Bar {
     }
 
     invariant every instant in instants { not _rest.has(instant.time) }
-    invariant instants.all_distinct(instant => instant.time)
 
     instants.push(Instant(time, together))
   }
 
-  proof times_can_be_sorted(instants)
   instants.sort_with((a, b) => a.time.is_before(b.time))
   proof sorted_times_rise(instants)
   proof each_hit_is_listed_once(instants)

@@ -99,10 +99,7 @@ pub fn Span.step(self, index: Int, steps: Int) -> Fraction? {
   to = @end.numerator * @start.denominator
   numerator = from * steps + (to - from) * index
   prove from * steps <= numerator < to * steps
-  time = Fraction(numerator, denominator)
-  proof scaling_keeps_the_order(time, numerator, @start, @end.denominator * steps)
-  proof scaling_keeps_the_order(time, numerator, @end, @start.denominator * steps)
-  time
+  Fraction(numerator, denominator)
 }
 
 // No two steps of a row fall together.
@@ -110,5 +107,13 @@ pub proof fn steps_rise(span: Span, earlier: Int, later: Int, steps: Int) {
   require 0 <= earlier < later < steps
   claim if span.step(earlier, steps) is some(a) and span.step(later, steps) is some(b) {
     a.is_before(b)
+  }
+
+  // Over their common denominator, the later step has the greater numerator.
+  if span.step(earlier, steps) is some(a) and span.step(later, steps) is some(b) {
+    start = span.start.numerator * span.end.denominator
+    width = span.end.numerator * span.start.denominator - start
+    common = span.start.denominator * span.end.denominator * steps
+    numerators_decide(a, start * steps + width * earlier, b, start * steps + width * later, common)
   }
 }

@@ -40,13 +40,6 @@ fn read_steps(line: Line, instrument: Str, steps: [Char], span: Span) -> List<Hi
 
   var hits = List<Hit>()
   for index, mark in steps {
-    invariant is_one_part(hits, instrument, span)
-    invariant hits.size == steps[..index].count(step => step is not '.' | '-')
-    invariant every at, step in steps[..index] {
-      step is '.' | '-'
-        or any hit in hits { hit.mark == step and span.step(at, steps.size) == hit.time }
-    }
-
     invariant every hit in hits {
       any at in 0..index { span.step(at, steps.size) == hit.time }
     }
@@ -79,7 +72,6 @@ fn read_timed_hits(line: Line, instrument: Str, text: Str, span: Span) -> List<H
   var hits = List<Hit>()
   for word in text.words() {
     invariant hits.size + _rest.remaining().size == text.word_list().size
-    invariant is_one_part(hits, instrument, span)
 
     (before, after) = word.cut('@')
     marks = before.char_list()
@@ -117,14 +109,7 @@ fn read_row(line: Line, span: Span) -> Row {
   instrument = instrument_of(line)
   (_, rest) = line.text.cut('|')
   inside = rest?.strip_suffix("|") else fail line.mistake("a row has to end with |")
-  var parts = List<List<Hit>>()
-  for text in inside.split('|') {
-    invariant every hits in parts { is_one_part(hits, instrument, span) }
-
-    parts.push(read_hits(line, instrument, text, span))
-  }
-
-  Row { instrument, bars: parts }
+  Row { instrument, bars: inside.split('|').map(text => read_hits(line, instrument, text, span)) }
 }
 
 // The rows are for different instruments, and have the same number of bars.
@@ -148,8 +133,6 @@ proof fn rows_have_no_double(rows: [Row], span: Span, index: Int) {
   if rows.last() is some(last) {
     earlier = rows[..rows.size - 1]
     rows_have_no_double(earlier, span, index)
-    prove hits == earlier.flat_map(row => row.bars[index]) + last.bars[index]
-    prove is_one_part(last.bars[index], last.instrument, span)
   }
 }
 
@@ -160,7 +143,6 @@ fn read_rows(lines: [Line], span: Span) -> List<Row> {
   var rows = List<Row>(), instruments = Set<Text>()
   for line in lines {
     invariant every row in rows { instruments.has(row.instrument) }
-    invariant are_parallel(rows, span)
 
     row = read_row(line, span)
     if instruments.has(row.instrument) {

@@ -1,10 +1,6 @@
 // Lemmas about the order of a bar's instants and hits.
 part of bars
 
-proof fn times_can_be_sorted(instants: [Instant]) {
-  claim is_strict_weak_order(instants, (a, b) => a.time.is_before(b.time))
-}
-
 proof fn sorted_times_rise(instants: [Instant]) {
   require instants.sorted((a, b) => a.time.is_before(b.time))
   require instants.all_distinct(instant => instant.time)
@@ -33,15 +29,7 @@ proof fn each_hit_is_listed_once(instants: [Instant]) {
     earlier = instants[..instants.size - 1]
     each_hit_is_listed_once(earlier)
     prove hits_in(instants) == hits_in(earlier) + last.hits
-    prove every hit in hits_in(earlier) { hit.time != last.time }
   }
-}
-
-proof fn counted_once(hits: [Hit], hit: Hit) {
-  require has_no_double(hits)
-  claim hits.count_of(hit) == Int(hits.has(hit))
-
-  if hits.size > 0 { counted_once(hits[..hits.size - 1], hit) }
 }
 
 proof fn same_hits_once_each(a: [Hit], b: [Hit]) {
@@ -50,10 +38,7 @@ proof fn same_hits_once_each(a: [Hit], b: [Hit]) {
   require every hit in b { a.has(hit) }
   claim is_permutation(a, b)
 
-  prove every hit in a + b { a.count_of(hit) == b.count_of(hit) } by {
-    counted_once(a, hit)
-    counted_once(b, hit)
-  }
+  prove every hit in a + b { a.count_of(hit) == b.count_of(hit) }
 }
 
 // A hit can only be in the instant for its time.
@@ -64,24 +49,14 @@ proof fn hits_are_shared(a: Bar, b: Bar, ours: Instant, theirs: Instant) {
 
   each_hit_is_listed_once(a.instants)
   each_hit_is_listed_once(b.instants)
-  prove every other in b.instants {
-    if other.time == theirs.time { other == theirs }
-  }
 
-  prove every hit in ours.hits { theirs.hits.has(hit) } by {
-    prove hits_in(a.instants).has(hit)
-    prove hits_in(b.instants).has(hit)
-    if b.instants.first_where(instant => instant.hits.has(hit)) is some(other) {
-      prove other.time == hit.time
-    }
-  }
+  prove every hit in ours.hits { theirs.hits.has(hit) } by { prove hits_in(b.instants).has(hit) }
 }
 
 proof fn instants_are_shared(a: Bar, b: Bar) {
   require every hit: Hit { hits_in(a.instants).has(hit) == hits_in(b.instants).has(hit) }
   claim every ours in a.instants { b.instants.has(ours) }
 
-  each_hit_is_listed_once(a.instants)
   each_hit_is_listed_once(b.instants)
   prove every ours in a.instants { b.instants.has(ours) } by {
     prove hits_in(b.instants).has(ours.hits[0])
@@ -97,12 +72,6 @@ proof fn joined_times_rise(first: [Instant], middle: Fraction, second: [Instant]
   require times_rise(first), every instant in first { instant.time.is_before(middle) }
   require times_rise(second), every instant in second { not instant.time.is_before(middle) }
   claim times_rise(first + second)
-
-  prove every a in first {
-    every b in second { a.time.is_before(b.time) }
-  } by {
-    fraction.times_are_ordered(a.time, b.time, middle)
-  }
 }
 
 proof fn fill_fits_between(earlier: [Instant], fill: Fill, later: [Instant]) {
@@ -114,6 +83,4 @@ proof fn fill_fits_between(earlier: [Instant], fill: Fill, later: [Instant]) {
   prove every instant in earlier { instant.time.is_before(fill.span.end) } by {
     fraction.times_are_ordered(instant.time, fill.span.end, fill.span.start)
   }
-
-  joined_times_rise(earlier + fill.bar.instants, fill.span.end, later)
 }
