@@ -99,16 +99,32 @@ pattern D  # bar 12
 ## What's proved, and what isn't
 
 Proved, for every input on which the code returns:
-- A step's time is its exact share of the bar or the fill. Lining hits up loses, moves and invents
-  none.
-- A fill replaces what's in its span, and leaves the rest of the bar alone.
-- At each moment, every hit gets a limb that reaches it, and no limb gets two. A moment is left
-  without limbs only if no assignment exists.
-- The folded order of bars expands to exactly the order that was played.
+- **Times.** A step's time is its exact share of the bar or the fill. Times are in lowest terms, so
+  two that are the same moment are always equal.
+- **Rows.** Each step that isn't a rest becomes one hit, with its mark, at that step's time. In a
+  row that's accepted, timed hits are in order and inside their bar or fill, and none is dropped.
+  Splitting the text into rows and steps, and reading a timed hit's mark and time, are only tested.
+- **Lining up.** The rows of a block that's accepted have the same number of bars. Each bar has just
+  the hits that its rows gave it: none is lost, moved, doubled or invented. No instrument is struck
+  twice at one moment, and no two moments of a bar have the same time.
+- **Fills.** A fill replaces what's in its span, and leaves the rest of the bar alone. Which bar it
+  goes on, and the order of several fills, are only tested.
+- **Limbs.** At each moment, every hit gets a limb that reaches it, and no limb gets two. A moment
+  is left without limbs only if no assignment exists, and a song is judged playable just when it has
+  no such moment. Printing the limbs and `!` marks, and the exit code, are only tested.
+- **Folding.** Bars with the same hits are equal however they were typed, and bars share a number
+  just when they're equal. The folded order expands to exactly the order that was played. Reading
+  the play lines is only tested.
 
 Checked on every run: the chart's text is read back before it's printed, and the program stops
-unless it has precisely the song's hits. No two moments of a bar have the same time.
+unless it has precisely the song's hits. That uses the reader that read the song, so it can't show a
+slip in that reader.
 
-Only tested: reading songs and kits, printing the limbs and `!` marks in the right places, which of
-several possible limbs is chosen, how short the chart is, and the exit codes. Generated songs are
-compared with an independent model, and their printed limbs and marks with a brute-force search.
+Also only tested: that a valid song is accepted, the line and message for a mistake, reading kits,
+which of several possible limbs is chosen, the layout, how short the chart is, and what `hits`
+prints.
+
+Generated songs are compared with an independent model. They have rows of up to 97 steps, timed
+hits, patterns of several bars, fills, nested groups and plain blocks. Their charts are read by a
+second reader, which shares no code with the program. The hits that it finds are compared with the
+model's, and the limbs and `!` marks with a brute-force search.
