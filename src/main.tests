@@ -38,6 +38,20 @@ test "a song that can't be read is refused" with scenarios {
   })
 }
 
+test "a row after a form feed isn't lost or misread" with scenarios {
+  with_tool(() => {
+    expect run_command("hits -", input: "{each("# verse", "kick |x|")}\u{c}snare |x|\n")
+      == refusal("-:1: lines have to end with LF or CR LF")
+  })
+}
+
+test "blocks with a bare CR between them aren't played together" with scenarios {
+  with_tool(() => {
+    expect run_command("hits -", input: "kick |x|\r\r\nsnare |x|\r\n")
+      == refusal("-:1: lines have to end with LF or CR LF")
+  })
+}
+
 test "a chart has the same hits as its song" with scenarios {
   with_tool(() => {
     chart = run_command("chart song --kit kit")
