@@ -1,0 +1,45 @@
+// Unicode's white space is tabs, spaces and line breaks. So this doesn't rely on the program's
+// list.
+fn breaks_a_line(c: Char) -> Bool {
+  c.is_space() and c != '\t' and unicode.category(c) != :space_separator
+}
+
+fn every_char() -> List<Char> {
+  List.filled_by(0x110000, code => u32(code)).filter_map(Char.of)
+}
+
+// The lines' text, in the groups that blank lines divide it into.
+fn blocks(input: Str) -> List<Text> {
+  lines(input)
+    .split_where(line => line.text.is_empty())
+    .filter(block => not block.is_empty())
+    .map(block => block.map(line => line.text).join("\n"))
+}
+
+test "any line break, anywhere, is refused or is read as an editor shows it" {
+  sample = "a |x|\r\nb |x| # c\n# d\n e |x| \r\n\r\nf |x|\n \ng |x|"
+  for line_break in every_char().filter(breaks_a_line) {
+    for at in 0..=sample.size {
+      typed = "{sample[..at]}{line_break}{sample[at..]}"
+      found = blocks(typed) catch mistake {
+        expect mistake == Mistake {
+          line: sample[..at].count("\n") + 1,
+          message: "lines have to end with LF or CR LF",
+        }
+
+        continue
+      }
+
+      expect found == blocks(typed.replace("\r\n", "\n").replace("{line_break}", "\n"))
+    }
+  }
+}
+
+test "a comment can have any character but a line break" {
+  comment = every_char().filter(c => not breaks_a_line(c)).map(c => "{c}").join("")
+  expect blocks("a |x| #{comment}\r\nb |x|") == ["a |x|\nb |x|"]
+}
+
+test "a page break on a line of its own is a blank line" {
+  expect blocks("a |x|\n\u{c}{each("\n", "\r\n")}b |x|") == ["a |x|", "b |x|"]
+}
