@@ -32,5 +32,6 @@
 - A pattern with no rows is a silent bar, and a fill with no rows is a break.
 - Rows with no heading are refused in a song that has a play line, and headings in one that has none.
 - A time whose arithmetic needs more than 64 bits is refused, and never rounded.
-- Text is UTF-8, and lines end with LF or CR LF. A bare CR is refused, and so are the other line
-  breaks that an editor may show: U+000B, U+0085, U+2028 and U+2029.
+- Text is UTF-8, and lines end with LF or CR LF. The other line breaks that an editor may show are
+  refused: a bare CR, a form feed, U+000B, U+0085, U+2028 and U+2029. But a blank line may have a CR
+  or a form feed, and the text may end with a CR.

@@ -10,8 +10,14 @@ pub data Line { number: Int, text: Text }
 pub fn Line.mistake(self, message: Str) -> Mistake { Mistake { line: @number, message } }
 
 // An editor may show a new line after any of these. Rows that they split would pass for one long
-// row, and a row that follows a comment would be lost in it.
-const other_line_breaks = ["\r", "\u{b}", "\u{85}", "\u{2028}", "\u{2029}"]
+// row, a row that follows a comment would be lost in it, and one at either end of a row would hide
+// a blank line.
+const other_line_breaks = ["\r", "\u{b}", "\u{c}", "\u{85}", "\u{2028}", "\u{2029}"]
+
+// A CR or a form feed in a blank line hides nothing, since two blank lines mean the same as one.
+fn hides_a_line_break(text: Str) -> Bool {
+  not text.trim().is_empty() and other_line_breaks.any(line_break => text.contains(line_break))
+}
 
 // Keeps blank lines, since they end a block of rows, and drops those that only have a comment.
 pub fn lines(input: [u8]) -> List<Line> {
@@ -20,7 +26,7 @@ pub fn lines(input: [u8]) -> List<Line> {
     number += 1
     text = bytes.utf8() else fail Mistake { line: number, message: "the line isn't UTF-8" }
 
-    if other_line_breaks.any(line_break => text.trim_end().contains(line_break)) {
+    if hides_a_line_break(text.trim_suffix("\r")) {
       fail Mistake { line: number, message: "lines have to end with LF or CR LF" }
     }
 
