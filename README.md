@@ -98,12 +98,15 @@ pattern D  # bar 12
 
 ## What's proved, and what isn't
 
-Proved, for every input on which the code returns:
+Each stage below is proved by itself, for every input on which it returns. The code that reads your
+text and passes it from one stage to the next is only tested. That includes finding the rows, bars
+and steps, reading a timed hit or a fill's `from` and `to`, and working out the order of the bars
+from play lines or plain blocks. So it's tested, and not proved, that a whole song has just the hits
+that you typed.
 - **Times.** A step's time is its exact share of the bar or the fill. Times are in lowest terms, so
   two that are the same moment are always equal.
 - **Rows.** Each step that isn't a rest becomes one hit, with its mark, at that step's time. In a
   row that's accepted, timed hits are in order and inside their bar or fill, and none is dropped.
-  Splitting the text into rows and steps, and reading a timed hit's mark and time, are only tested.
 - **Lining up.** The rows of a block that's accepted have the same number of bars. Each bar has just
   the hits that its rows gave it: none is lost, moved, doubled or invented. No instrument is struck
   twice at one moment, and no two moments of a bar have the same time.
@@ -113,12 +116,11 @@ Proved, for every input on which the code returns:
   is left without limbs only if no assignment exists, and a song is judged playable just when it has
   no such moment. Printing the limbs and `!` marks, and the exit code, are only tested.
 - **Folding.** Bars with the same hits are equal however they were typed, and bars share a number
-  just when they're equal. The folded order expands to exactly the order that was played. Reading
-  the play lines is only tested.
+  just when they're equal. The folded order expands to exactly the order that was played.
 
-Checked on every run: the chart's text is read back before it's printed, and the program stops
-unless it has precisely the song's hits. That uses the reader that read the song, so it can't show a
-slip in that reader.
+Checked for every chart: its text is read back before it's printed, and the program stops unless it
+has precisely the song's hits. That uses the reader that read the song, so it can't show a slip in
+that reader.
 
 Also only tested: that a valid song is accepted, the line and message for a mistake, reading kits,
 which of several possible limbs is chosen, the layout, how short the chart is, and what `hits`
