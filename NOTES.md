@@ -1,6 +1,12 @@
 # Notes
 
 ## Open questions about the spec
+- Should a bar that spells an instrument's name be refused? Any letter is a hit, so two rows that
+  end up on one line, as `kick |x.x.| snare |.x.x|`, are three bars of kick with no warning.
+  Refusing it would also refuse marks that happen to spell a name, such as `|hh|`.
+- Should `#` start a comment only after a space? It does anywhere, so with no warning
+  `play verse#1 x4` plays `verse` once, and `crash |x...|#...|x...|`, with the `#` that drum tabs
+  use for a choked cymbal, is one bar. Refusing those would also refuse `kick |x|# a comment`.
 - Does "can play" cover speed? SPEC.md gives no tempo and flags a moment "only when no assignment
   exists", so each moment is judged alone. A jump between two drums is never too fast.
 - Does a fill replace every instrument, or only those that it names? It replaces every one. To keep
@@ -29,6 +35,10 @@
 - Names are single words, and case matters. Patterns and fills can't share a name, or have one such
   as `x2`.
 - With several fills on one bar, a later one wins where they overlap.
+- A fill's timed hits are times in the bar, and not shares of the fill.
+- A line that has only a comment doesn't end a pattern or a block.
+- A pattern or a fill that isn't played is left out of the chart, with no warning.
+- A group may go on over several play lines, but `groove+roll` has to be on one.
 - A pattern with no rows is a silent bar, and a fill with no rows is a break.
 - Rows with no heading are refused in a song that has a play line, and headings in one that has none.
 - A time whose arithmetic needs more than 64 bits is refused, and never rounded.
