@@ -80,3 +80,29 @@ test "an impossible song is still charted, and exits with 1" with scenarios {
     expect chart.stdout.ends_with("# impossible at 1/2: ride (RH), tom (RH)\n")
   })
 }
+
+test "a # that touches the text before it is refused, in a song or a kit" with scenarios {
+  with_tool(() => {
+    message = "a comment needs a space before its #"
+    expect run_command("hits -", input: "crash |x...|#...|x...|\n") == refusal("-:1: {message}")
+    expect run_command("hits -", input: "kick |x|# a comment\n") == refusal("-:1: {message}")
+
+    scenarios.write_file("song.drums", "pattern verse\nkick |x|\n\nplay verse#1 x4\n")
+    expect run_command("hits song.drums") == refusal("song.drums:4: {message}")
+
+    scenarios.write_file("my.kit", "# my kit\nsnare: LH RH # favorite first\nkick: RF#LF\n")
+    expect run_command("chart - --kit my.kit", input: "kick |x|\n")
+      == refusal("my.kit:3: {message}")
+  })
+}
+
+test "a # after a space is a comment, which may hold anything" with scenarios {
+  with_tool(() => {
+    song =
+      "## take#2\nkick |x.|\t#was |xx|x#|\n  #tom |x| kick |x|\nsnare |.X| # kick |x| snare |x|\n"
+    expect run_command("hits -", input: song)
+      == CommandResult { stdout: "1 0 kick x\n1 1/2 snare X\n" }
+    expect run_command("hits -", input: "crash |x...| #...|\n")
+      == CommandResult { stdout: "1 0 crash x\n" }
+  })
+}
