@@ -177,6 +177,33 @@ test "a slip in any row is refused with that row's line" (
   ) fails Mistake { line: at + 1, .. }
 }
 
+// What the chart command says of these texts: the chart, or the line of a mistake.
+type Answer = charted(Text) | refused(Int)
+
+fn answer(song: Str, kit: Str) -> Answer {
+  chart = charts.make(kits.read(kit), song) catch mistake { return :refused(mistake.line) }
+  :charted(chart.text)
+}
+
+test "a # anywhere in a song or a kit is refused, unless it's set apart from the text before it" (
+  song: Typed,
+  kit: TypedKit,
+  is_in_kit: Bool,
+  position: u16,
+) {
+  text = if is_in_kit { kit.text() } else { song.text() }
+  at = Int(position) % (text.size + 1)
+  (before, after) = (text[..at], text[at..])
+  typed = "{before}#{after}"
+  found = if is_in_kit { answer(song.text(), typed) } else { answer(typed, kit.text()) }
+  if at > 0 and text[at - 1] is not ' ' | '\n' {
+    expect found == :refused(before.count("\n") + 1)
+  } else {
+    erased = "{before}#\n{after.cut('\n').1 else ""}"
+    expect found == if is_in_kit { answer(song.text(), erased) } else { answer(erased, kit.text()) }
+  }
+}
+
 test "a damaged song is refused or charted, and never crashes" (position: u16, byte: u8?) {
   var text = copy "pattern p\na |xx|X.o|\nb |x@1/7|.|\nfill f from 1/3 to 3/4 # c\nb |xxx|\nplay (p x2 p+f) x3".bytes
   at = Int(position) % text.size

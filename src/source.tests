@@ -43,3 +43,19 @@ test "a comment can have any character but a line break" {
 test "a page break on a line of its own is a blank line" {
   expect blocks("a |x|\n\u{c}{each("\n", "\r\n")}b |x|") == ["a |x|", "b |x|"]
 }
+
+test "a # after any character is a comment if that's white space, and is refused if not" {
+  for c in every_char().filter(c => c != '#' and not breaks_a_line(c)) {
+    typed = "\na{c}#b"
+    if c == '\t' or unicode.category(c) == :space_separator {
+      expect lines(typed) == lines("\na{c}")
+    } else {
+      expect lines(typed) fails Mistake { line: 2, message: "a comment needs a space before its #" }
+    }
+  }
+}
+
+test "a line that shows nothing before its # is a comment" {
+  indent = each("", " ", "\t", "\u{a0}", "\u{3000}", "\u{200b}", "\u{feff}")
+  expect blocks("a |x|\n{indent}#b#c\nd |x|") == ["a |x|\nd |x|"]
+}
