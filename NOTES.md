@@ -4,9 +4,6 @@
 - Should a bar that spells an instrument's name be refused? Any letter is a hit, so two rows that
   end up on one line, as `kick |x.x.| snare |.x.x|`, are three bars of kick with no warning.
   Refusing it would also refuse marks that happen to spell a name, such as `|hh|`.
-- Should `#` start a comment only after a space? It does anywhere, so with no warning
-  `play verse#1 x4` plays `verse` once, and `crash |x...|#...|x...|`, with the `#` that drum tabs
-  use for a choked cymbal, is one bar. Refusing those would also refuse `kick |x|# a comment`.
 - Does "can play" cover speed? SPEC.md gives no tempo and flags a moment "only when no assignment
   exists", so each moment is judged alone. A jump between two drums is never too fast.
 - Does a fill replace every instrument, or only those that it names? It replaces every one. To keep
@@ -20,6 +17,7 @@
 4. A moment is flagged only when there's no way at all to play it, and then it always is.
 5. Expanding the chart gives back precisely the hits that I typed.
 6. A mistake in my song or kit is refused with its line number. No hit is dropped silently.
+7. A `#` that touches the text before it never starts a comment, so it can't drop a hit or a repeat.
 
 ## Other rules that a user would notice
 - Bars are folded when their hits and marks are the same, however they were typed. The chart names
@@ -37,6 +35,8 @@
 - With several fills on one bar, a later one wins where they overlap.
 - A fill's timed hits are times in the bar, and not shares of the fill.
 - A line that has only a comment doesn't end a pattern or a block.
+- Any Unicode space will do before a `#`. A zero-width character isn't a space, but a `#` with only
+  spaces and zero-width characters before it counts as being at the start of its line.
 - A pattern or a fill that isn't played is left out of the chart, with no warning.
 - A group may go on over several play lines, but `groove+roll` has to be on one.
 - A pattern with no rows is a silent bar, and a fill with no rows is a break.

@@ -47,7 +47,10 @@ play cross x3 cross+ending
 - **`play`** gives the order. `x3` plays the name or the group before it three times in all, as in
   `play intro (groove x3 groove+roll) x4`. Several play lines are read as one.
 - A song with no headings and no play line is just blocks of rows, played from top to bottom.
-- `#` starts a comment.
+- **A comment** starts at a line's first `#`, in a song or a kit, and may hold anything. That `#`
+  has to be at the start of the line or after white space, so `crash |x...|#...|` and `verse#1` are
+  refused. But a `#` after a space is always a comment: `crash |x...| #...|` is one bar, with no
+  warning.
 
 ## Kits
 
@@ -122,9 +125,9 @@ Checked for every chart: its text is read back before it's printed, and the prog
 has precisely the song's hits. That uses the reader that read the song, so it can't show a slip in
 that reader.
 
-Also only tested: that a valid song is accepted, the line and message for a mistake, reading kits,
-which of several possible limbs is chosen, the layout, how short the chart is, and what `hits`
-prints.
+Also only tested: that a valid song is accepted, that a `#` which touches the text before it is
+refused, the line and message for a mistake, reading kits, which of several possible limbs is
+chosen, the layout, how short the chart is, and what `hits` prints.
 
 Generated songs are compared with an independent model. They have rows of up to 97 steps, timed
 hits, patterns of several bars, fills, nested groups and plain blocks. Their charts are read by a

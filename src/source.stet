@@ -19,6 +19,11 @@ fn hides_a_line_break(text: Str) -> Bool {
   not text.trim().is_empty() and other_line_breaks.any(line_break => text.contains(line_break))
 }
 
+fn ends_with_space(text: Str) -> Bool {
+  var rest = text
+  rest.next_back() is some(last) and last.is_space()
+}
+
 // Keeps blank lines, since they end a block of rows, and drops those that only have a comment.
 pub fn lines(input: [u8]) -> List<Line> {
   var kept = List<Line>(), number = 0
@@ -31,9 +36,16 @@ pub fn lines(input: [u8]) -> List<Line> {
     }
 
     (content, comment) = text.cut('#')
-    if comment is none or not content.is_blank() {
-      kept.push(Line { number, text: content.trim() })
+    if comment is not none {
+      if content.is_blank() { continue }
+
+      // Otherwise `|x|#...|` or `verse#1 x4` would lose the rest of its line.
+      if not ends_with_space(content) {
+        fail Mistake { line: number, message: "a comment needs a space before its #" }
+      }
     }
+
+    kept.push(Line { number, text: content.trim() })
   }
 
   kept
