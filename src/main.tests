@@ -106,3 +106,49 @@ test "a # after a space is a comment, which may hold anything" with scenarios {
       == CommandResult { stdout: "1 0 crash x\n" }
   })
 }
+
+fn joined_rows(place: Str, instrument: Str) -> CommandResult {
+  refusal("{place}: {instrument} is an instrument, not a bar: each row needs its own line")
+}
+
+test "two rows on one line are refused" with scenarios {
+  with_tool(() => {
+    scenarios.write_file("my.kit", "hihat: RH LH\nsnare: LH RH\nkick: RF\n")
+    scenarios.write_file("song.drums", "# a groove\nkick |x.x.| snare |.x.x|\n")
+    expect run_command("chart song.drums --kit my.kit") == joined_rows("song.drums:2", "snare")
+
+    song = """
+      pattern spare
+      kick|x.x.|hi-hat|xxxx|
+
+      pattern groove
+      kick |x|
+
+      fill open from 1/2
+      hi-hat |o|
+
+      play groove
+      """
+    expect run_command("hits -", input: song) == joined_rows("-:2", "hi-hat")
+  })
+}
+
+test "marks that only look like an instrument's name are hits" with scenarios {
+  with_tool(() => {
+    expect run_command("hits -", input: "hh |hh|h h|HH|hh.| hh |\n") == CommandResult {
+      stdout: """
+        1 0 hh h
+        1 1/2 hh h
+        2 0 hh h
+        2 1/2 hh h
+        3 0 hh H
+        3 1/2 hh H
+        4 0 hh h
+        4 1/3 hh h
+        5 0 hh h
+        5 1/2 hh h
+
+        """,
+    }
+  })
+}
