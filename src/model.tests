@@ -204,6 +204,33 @@ test "a # anywhere in a song or a kit is refused, unless it's set apart from the
   }
 }
 
+table Gap | text: Str {
+  nothing | ""
+  spaces  | "  "
+  tab     | "\t"
+  wide    | "\u{a0}\u{3000}"
+}
+
+test "a line break that's lost between any two rows is refused with their line" (
+  song: Typed,
+  kit: TypedKit,
+  position: u16,
+  gap: Gap,
+) {
+  text = song.text()
+  var lines = text.lines().map(line => Text(line))
+  joints = List
+    .filled_by(lines.size - 1, index => index)
+    .filter(index => lines[index].has('|') and lines[index + 1].has('|'))
+  at = joints[position % joints.size]
+  below = lines.remove(at + 1)
+  lines[at].add(gap.text + below)
+  expect charts.make(kits.read(kit.text()), lines.join("\n")) fails Mistake {
+    line: at + 1,
+    message: "{below[..1]} is an instrument, not a bar: each row needs its own line",
+  }
+}
+
 test "a damaged song is refused or charted, and never crashes" (position: u16, byte: u8?) {
   var text = copy "pattern p\na |xx|X.o|\nb |x@1/7|.|\nfill f from 1/3 to 3/4 # c\nb |xxx|\nplay (p x2 p+f) x3".bytes
   at = Int(position) % text.size

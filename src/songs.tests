@@ -91,6 +91,8 @@ table Wrong | text: Str                              | line: Int       | message
   two_ends  | "fill f from 0 to 1/2 3/4\nplay a"     | 1               | "expected a heading such as fill roll from 1/2 to 3/4"
   backward  | "fill f from 1/2 to 2/4\nplay a"       | 1               | "a fill has to start before it ends"
   beat      | "fill f from 4\nplay a"                | 1               | "'4' isn't a time in a bar: use a fraction from 0 to 1, such as 3/4"
+  bad_name  | "a |x|b?|x|\n\nb? |x|"                 | 1               | "'?' isn't a step: use a letter for a hit, and . or - for a rest"
+  no_name   | "a |x||x|\n\n|x|"                      | 1               | "a bar has no steps: write |.| for a silent one"
   two_bars  | "fill f from 0\nsn |x|x|\nplay a"      | 1               | "a fill's rows can only have one pair of bar lines"
   too_fine  | "fill f from 1/9000000000000000000\nsn |xx|\nplay a" | 2 | "these steps are too fine for a fraction of 64-bit numbers"
 }
