@@ -1,9 +1,6 @@
 # Notes
 
 ## Open questions about the spec
-- Should a bar that spells an instrument's name be refused? Any letter is a hit, so two rows that
-  end up on one line, as `kick |x.x.| snare |.x.x|`, are three bars of kick with no warning.
-  Refusing it would also refuse marks that happen to spell a name, such as `|hh|`.
 - Does "can play" cover speed? SPEC.md gives no tempo and flags a moment "only when no assignment
   exists", so each moment is judged alone. A jump between two drums is never too fast.
 - Does a fill replace every instrument, or only those that it names? It replaces every one. To keep
@@ -15,9 +12,10 @@
 2. A fill replaces its part of the bar, and leaves the rest alone.
 3. No limb is given two instruments at once, or one that my kit says it can't reach.
 4. A moment is flagged only when there's no way at all to play it, and then it always is.
-5. Expanding the chart gives back precisely the hits that I typed.
+5. Every chart is accepted as a song, and expanding it gives back precisely the hits that I typed.
 6. A mistake in my song or kit is refused with its line number. No hit is dropped silently.
 7. A `#` that touches the text before it never starts a comment, so it can't drop a hit or a repeat.
+8. `chart` never plays the name of one of my kit's instruments, between two bars, as hits.
 
 ## Other rules that a user would notice
 - Bars are folded when their hits and marks are the same, however they were typed. The chart names
@@ -32,6 +30,9 @@
 - `chart` refuses an instrument that isn't in the kit, even in a pattern that isn't played.
 - Names are single words, and case matters. Patterns and fills can't share a name, or have one such
   as `x2`.
+- Any Unicode space around a name between two bars is ignored, as it is between steps.
+- Only one mistake in a song is reported. Bad UTF-8, a wrong line break or a touching `#` comes
+  first, wherever it is, then two rows on one line, and then the rest.
 - With several fills on one bar, a later one wins where they overlap.
 - A fill's timed hits are times in the bar, and not shares of the fill.
 - A line that has only a comment doesn't end a pattern or a block.

@@ -41,6 +41,11 @@ play cross x3 cross+ending
   can mean what you like. `.` and `-` are rests, and spaces don't count. The steps between two `|`
   divide that bar equally, and a row may have several bars, as in `snare |.x.x|xxx|`. A bar may give
   its times instead, as in `snare |x@0 x@5/11|`.
+- **Each row needs its own line.** A bar between two others is refused if it's just the name of a
+  known instrument, as in `kick |x.x.| snare |.x.x|`. An instrument is known if it has a row
+  anywhere in the song or, for `chart`, if it's in the kit. `hits` has no kit, so it can't notice
+  an instrument that has no row of its own. Write marks that spell a name with a space, as in
+  `|h h|`, or if the name is one letter, with its time, as in `|x@0|`.
 - **A pattern** is a heading and the rows below it, up to a blank line.
 - **A fill** replaces every instrument `from` one fraction of the bar `to` another, or to the end.
   Its steps divide just that part. `groove+roll` is `groove` with `roll` in its last bar.
@@ -110,6 +115,10 @@ that you typed.
   two that are the same moment are always equal.
 - **Rows.** Each step that isn't a rest becomes one hit, with its mark, at that step's time. In a
   row that's accepted, timed hits are in order and inside their bar or fill, and none is dropped.
+- **Two rows on one line.** This check refuses a song just when one of the bars that were found
+  between two others is a known instrument's name. Finding those bars and the rows' names, and
+  trimming their spaces, are only tested. A song that's accepted with a kit isn't refused without
+  one, and has the same hits.
 - **Lining up.** The rows of a block that's accepted have the same number of bars. Each bar has just
   the hits that its rows gave it: none is lost, moved, doubled or invented. No instrument is struck
   twice at one moment, and no two moments of a bar have the same time.

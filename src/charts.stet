@@ -159,13 +159,15 @@ fn draw(kit: Kit, song: Song) -> Chart {
 // Fails if the song has a mistake, or an instrument that the kit lacks.
 pub fn make(kit: Kit, input: [u8]) -> Chart {
   // This holds because the chart is read back before it's returned.
-  claim if succeeds { songs.read(result.text) == songs.read(input) }
+  claim if succeeds {
+    songs.read(result.text) == songs.read(input, kit.reach.keys())
+  }
 
-  claim if succeeds and songs.read(input) returns song {
+  claim if succeeds and songs.read(input, kit.reach.keys()) returns song {
     result.is_playable == every bar in song.bars { limbs.can_play_bar(kit, bar) }
   }
 
-  song = songs.read(input)
+  song = songs.read(input, kit.reach.keys())
   kit.check_instruments(input)
   chart = draw(kit, song)
   read_back = songs.read(chart.text) catch _ { panic("the chart can't be read as a song") }

@@ -1,4 +1,5 @@
 // Reads a block of rows, such as `snare |. x . x|`, into bars.
+import unicode
 import ./bars { Bar, Hit }
 import ./fraction { Span }
 import ./source { Line }
@@ -15,7 +16,48 @@ spec fn is_one_part(hits: [Hit], instrument: Str, span: Span) -> Bool {
 
 pub fn is_row(line: Line) -> Bool { line.text.has('|') }
 
-pub fn instrument_of(row: Line) -> Text { row.read_name(row.text.cut('|').0) }
+// What's in front of a row's bars. It may not be a valid name.
+fn label_of(row: Line) -> Str { row.text.cut('|').0.trim() }
+
+pub fn instrument_of(row: Line) -> Text { row.read_name(label_of(row)) }
+
+// The text of each bar but the first and the last, with no white space at either end.
+fn inner_bars(row: Line) -> List<Str> {
+  // The first piece is the label, and the last is what follows the closing bar line.
+  pieces = row.text.split('|').list()
+  if pieces.size < 5 { return [] }
+  pieces[2..pieces.size - 2].map(bar => unicode.trim(bar))
+}
+
+// The name is in the kit, or has a row anywhere in the song.
+spec fn is_known(name: Str, lines: [Line], kit_instruments: [Text]) -> Bool {
+  kit_instruments.has(name) or any line in lines { is_row(line) and label_of(line) == name }
+}
+
+// When a line break is lost, as in `kick |x.x.| snare |.x.x|`, the second row's name lands between
+// two bars, where its letters would pass for hits.
+pub fn check_none_are_joined(lines: [Line], kit_instruments: [Text]) {
+  claim fails == any line in lines {
+    any bar in inner_bars(line) {
+      is_known(bar, lines, kit_instruments) and source.is_name(bar)
+    }
+  }
+
+  var known = Set.of(kit_instruments)
+  for at, line in lines {
+    invariant every name: Text {
+      known.has(name) == is_known(name, lines[..at], kit_instruments)
+    }
+
+    if is_row(line) { known.add(label_of(line)) }
+  }
+
+  for line in lines {
+    if inner_bars(line).first_where(bar => known.has(bar) and source.is_name(bar)) is some(name) {
+      fail line.mistake("{name} is an instrument, not a bar: each row needs its own line")
+    }
+  }
+}
 
 fn is_mark(c: Char) -> Bool { c is 'a'..='z' | 'A'..='Z' }
 

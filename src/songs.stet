@@ -142,8 +142,17 @@ fn play_by_name(sheet: Sheet) -> Song {
 }
 
 // A song is either plain blocks of rows, or named patterns and play lines. A mixture is refused, so
-// that a stray blank line can't cut rows off from their pattern unnoticed.
-pub fn read(input: [u8]) -> Song {
-  sheet = Sheet(source.lines(input))
+// that a stray blank line can't cut rows off from their pattern unnoticed. A kit's instruments
+// help to notice two rows on one line.
+pub fn read(input: [u8], kit_instruments: [Text] = []) -> Song {
+  lines = source.lines(input)
+  rows.check_none_are_joined(lines, kit_instruments)
+  sheet = Sheet(lines)
   if sheet.play_lines.is_empty() { play_in_order(sheet.blocks) } else { play_by_name(sheet) }
+}
+
+// A song that's accepted with a kit isn't refused without one, and has the same hits.
+pub proof fn kit_changes_no_hit(input: [u8], kit_instruments: [Text]) {
+  claim if read(input, kit_instruments) returns _ { not read(input) fails _ }
+  claim if read(input, kit_instruments) returns song and read(input) returns same { same == song }
 }

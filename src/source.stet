@@ -55,11 +55,13 @@ fn is_name_char(c: Char) -> Bool {
   c is 'a'..='z' | 'A'..='Z' | '0'..='9' | '_' | '-' or (Int(c) > 127 and unicode.is_printable(c))
 }
 
+pub fn is_name(text: Str) -> Bool { not text.is_empty() and text.char_list().all(is_name_char) }
+
 // Reads the name of an instrument, a pattern or a fill.
 pub fn Line.read_name(self, text: Str) -> Text {
   name = text.trim()
   if name.is_empty() { fail @mistake("a name is missing") }
-  if not name.char_list().all(is_name_char) {
+  if not is_name(name) {
     fail @mistake("'{name}' isn't a name: use one word of letters, digits, - and _")
   }
 

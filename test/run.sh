@@ -60,3 +60,12 @@ awk 'BEGIN {
 expect_exit 0 chart varied --kit "$kit"
 grep -qx '# 10,000 bars, 10,000 different' out
 expect_same_hits varied out
+
+# A row of a million bars, with and without a second row joined to its end.
+awk 'BEGIN { printf "kick |"; for (bar = 0; bar < 1000000; bar++) printf "x.|" }' > wide
+expect_exit 0 chart wide --kit "$kit"
+grep -qx 'play A x1000000' out
+echo ' snare |.x|' >> wide
+expect_exit 2 chart wide --kit "$kit"
+test ! -s out
+grep -q 'wide:1: snare is an instrument' err
