@@ -1,11 +1,7 @@
 # Notes
 
 ## Open questions about the spec
-- Does "can play" cover speed? SPEC.md gives no tempo and flags a moment "only when no assignment
-  exists", so each moment is judged alone. A jump between two drums is never too fast.
-- Does a fill replace every instrument, or only those that it names? It replaces every one. To keep
-  the kick going through a fill, give the fill a kick row.
-- How short is "a short chart"? Repeats are folded greedily, so it isn't always the shortest.
+None.
 
 ## Rules that must always hold
 1. A hit falls at exactly the fraction of the bar where I typed it. Nothing is rounded.
@@ -18,6 +14,9 @@
 8. `chart` never plays the name of one of my kit's instruments, between two bars, as hits.
 
 ## Other rules that a user would notice
+- Each moment is judged alone, with no regard to speed. A jump between two drums is never too fast.
+- A fill replaces every instrument in its span. To keep the kick going, give the fill a kick row.
+- Folding needn't find the shortest form.
 - Bars are folded when their hits and marks are the same, however they were typed. The chart names
   them A, B, C in order of first playing, and writes each row in the fewest steps that fit it.
 - A row that would need more than 96 steps is charted as timed hits. If a bar's rows have no common
