@@ -116,9 +116,9 @@ that you typed.
 - **Rows.** Each step that isn't a rest becomes one hit, with its mark, at that step's time. In a
   row that's accepted, timed hits are in order and inside their bar or fill, and none is dropped.
 - **Two rows on one line.** This check refuses a song just when one of the bars that were found
-  between two others is a known instrument's name. Finding those bars and the rows' names, and
-  trimming their spaces, are only tested. A song that's accepted with a kit isn't refused without
-  one, and has the same hits.
+  between two others is a known instrument's name. Finding those bars and the rows' names,
+  trimming their spaces and telling what's a valid name are only tested. A song that's accepted with
+  a kit isn't refused without one, and has the same hits.
 - **Lining up.** The rows of a block that's accepted have the same number of bars. Each bar has just
   the hits that its rows gave it: none is lost, moved, doubled or invented. No instrument is struck
   twice at one moment, and no two moments of a bar have the same time.
