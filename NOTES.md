@@ -1,34 +1,48 @@
 # Notes
 
 ## Open questions about the spec
-None.
+- Should `--named` give the same text twice for a song with no play line? It gives the plain chart,
+  as asked. That has a play line, so charting it again with `--named` gives a named chart of A, B
+  and C, which is the same from then on. I took "the same text" to be about named charts only.
 
 ## Rules that must always hold
 1. A hit falls at exactly the fraction of the bar where I typed it. Nothing is rounded.
 2. A fill replaces its part of the bar, and leaves the rest alone.
 3. No limb is given two instruments at once, or one that my kit says it can't reach.
-4. A moment is flagged only when there's no way at all to play it, and then it always is.
+4. A moment is flagged just when it's played and there's no way at all to play it. So a named chart's
+   exit code is always the plain chart's.
 5. Every chart is accepted as a song, and expanding it gives back precisely the hits that I typed.
 6. A mistake in my song or kit is refused with its line number. No hit is dropped silently.
 7. A `#` that touches the text before it never starts a comment, so it can't drop a hit or a repeat.
 8. `chart` never plays the name of one of my kit's instruments, between two bars, as hits.
+9. Charting a named chart again, with `--named` and the same kit, gives the same text.
+10. Every bar number in a named chart is the one that `hits` gives that bar.
+11. A label changes no hit.
 
 ## Other rules that a user would notice
 - Each moment is judged alone, with no regard to speed. A jump between two drums is never too fast.
 - A fill replaces every instrument in its span. To keep the kick going, give the fill a kick row.
 - Folding needn't find the shortest form.
-- Bars are folded when their hits and marks are the same, however they were typed. The chart names
-  them A, B, C in order of first playing, and writes each row in the fewest steps that fit it.
-- A row that would need more than 96 steps is charted as timed hits. If a bar's rows have no common
-  grid of 96 steps or fewer, its columns are in order but not exactly to scale.
+- The plain chart folds bars when their hits and marks are the same, however they were typed. It
+  names them A, B, C in order of first playing.
+- Each row is charted in the fewest steps that fit it. If that's more than 96, it's charted as timed
+  hits, and so is a fill's row whose steps would be refused for needing more than 64 bits. If a
+  bar's or a fill's rows have no such grid in common, its columns are in order but not exactly to
+  scale.
 - A limb that struck less than an eighth of a bar ago is tried last, so fast notes alternate. This
-  starts afresh in each bar. To keep an instrument on one limb, list only that limb in the kit.
+  starts afresh in each bar, and in each fill of a named chart, where it goes by times in the bar.
+  To keep an instrument on one limb, list only that limb in the kit.
 - When instruments at one moment want the same limb, the first by name gets it, if the rest can
   still be played.
 - No hit at an impossible moment is given a limb.
 - `chart` refuses an instrument that isn't in the kit, even in a pattern that isn't played.
 - Names are single words, and case matters. Patterns and fills can't share a name, or have one such
-  as `x2`.
+  as `x2`. A label can be any name, even `x2`, and needs no space after its colon.
+- `then` isn't a reserved name: an instrument, a pattern, a fill or a label may have it.
+- A blank line ends a pattern, so a `then` after one is refused.
+- A named chart keeps counts as they were typed, even `x1` or `x02`, and never wraps a play line.
+- In a named chart, a fill that later fills wholly replace is still listed and counted. A moment
+  that's always replaced still gets limbs, if it could be played.
 - Any Unicode space around a name between two bars is ignored, as it is between steps.
 - Only one mistake in a song is reported. Bad UTF-8, a wrong line break or a touching `#` comes
   first, wherever it is, then two rows on one line, and then the rest.
