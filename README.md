@@ -46,7 +46,9 @@ play cross x3 cross+ending
   anywhere in the song or, for `chart`, if it's in the kit. `hits` has no kit, so it can't notice
   an instrument that has no row of its own. Write marks that spell a name with a space, as in
   `|h h|`, or if the name is one letter, with its time, as in `|x@0|`.
-- **A pattern** is a heading and the rows below it, up to a blank line.
+- **A pattern** is a heading and the rows below it, up to a blank line. Inside it, a line with just
+  `then` ends one block of rows and starts the bars that follow. Each block has its own instruments
+  and number of bars, and one with no rows is a silent bar. `then` is refused anywhere else.
 - **A fill** replaces every instrument `from` one fraction of the bar `to` another, or to the end.
   Its steps divide just that part. `groove+roll` is `groove` with `roll` in its last bar.
 - **`play`** gives the order. `x3` plays the name or the group before it three times in all, as in

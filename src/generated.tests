@@ -76,9 +76,17 @@ fn rows_text(bars: [Parts], top: Drum, start: Int, end: Int) -> Text {
   text
 }
 
-data Pattern { all_bars: [Parts; 3], extra_bars: Few, top: Drum }
+// Under a heading, a new block starts at the bar `then_at`, unless that's the first or past the
+// end.
+data Pattern { all_bars: [Parts; 3], extra_bars: Few, top: Drum, then_at: Few }
 
 fn Pattern.text(self) -> Text { rows_text(@all_bars[..=@extra_bars], @top, 0, ticks_per_bar) }
+
+fn Pattern.blocks_text(self) -> Text {
+  if not (0 < @then_at <= @extra_bars) { return @text() }
+  first = rows_text(@all_bars[..@then_at], @top, 0, ticks_per_bar)
+  "{first}then\n{rows_text(@all_bars[@then_at..=@extra_bars], 0, 0, ticks_per_bar)}"
+}
 
 fn Pattern.bars(self) -> List<List<Tap>> {
   @all_bars[..=@extra_bars].map(parts => taps_of(parts, 0, ticks_per_bar))
@@ -158,7 +166,7 @@ pub fn Typed.text(self) -> Text {
   }
 
   var text = ""
-  for number, pattern in @patterns { text.add("pattern p{number}\n{pattern.text()}") }
+  for number, pattern in @patterns { text.add("pattern p{number}\n{pattern.blocks_text()}") }
   for number, fill in @fills { text.add(fill.text("f{number}")) }
   text + play_text(@words())
 }

@@ -24,9 +24,10 @@ fn BarNumbers.number(edit self, bar: Bar) -> Int {
   @numbers.get_or_insert(bar, next)
 }
 
-// Rows that are played together, with the line that names them, less its keyword.
+// Rows that are played together, with the line that names them, less its keyword. A block that
+// follows `then` has more of a pattern's bars, and that pattern's line.
 type Block { heading: Heading, rows: List<Line> = [] }
-type Heading = unnamed | pattern(Line) | fill(Line)
+type Heading = unnamed | pattern(Line) | more_of(Line) | fill(Line)
 
 // A song's lines, sorted by what they're for.
 type Sheet { blocks: List<Block> = [], play_lines: List<Line> = [] }
@@ -38,6 +39,14 @@ fn Sheet.new(lines: [Line]) -> Sheet {
       if not in_block { sheet.blocks.push(Block { heading: :unnamed }) }
       sheet.blocks[sheet.blocks.size - 1].rows.push(line)
       in_block = true
+      continue
+    }
+
+    if line.text == "then" {
+      above = if in_block { sheet.blocks[sheet.blocks.size - 1].heading } else { Heading.unnamed }
+      :pattern(name) | :more_of(name) = above
+        else fail line.mistake("then can only come inside a pattern, with no blank line above it")
+      sheet.blocks.push(Block { heading: :more_of(name) })
       continue
     }
 
@@ -94,6 +103,7 @@ fn Library.add(edit self, block: Block) {
       name = @new_name(line, line.text)
       @patterns[name] = rows.read_block(block.rows, fraction.whole_bar)
     }
+    :more_of(line) => @patterns[line.text].append(rows.read_block(block.rows, fraction.whole_bar))
     :fill(line) => {
       (word, span) = read_fill_heading(line)
       name = @new_name(line, word)

@@ -68,8 +68,43 @@ test "a fill's timed hits are times in the bar, and have to be inside the fill" 
   }
 }
 
+test "each block of a pattern has its own instruments and bars, and an empty one is a silent bar" {
+  expect read("pattern a\nbd |x|xx|\nthen # turn\nsn |.x|\nbd |x|\nplay a x2")
+    == read("bd |x|xx|x|x|xx|x|\nsn |.|.|.x|.|.|.x|")
+  expect read("pattern a\nthen\n  then\nsn |x|\n# rest\nthen\n\nplay a") == read("sn |.|.|x|.|")
+}
+
+test "a fill goes on the last bar of a pattern's last block" {
+  expect read("pattern a\nbd |xx|\nthen\nbd |xx|xx|\nfill f from 1/2\nsn |x|\nplay a+f")
+    == read("bd |xx|xx|x|\nsn |.|.|.x|")
+}
+
+test "then can still be a name" {
+  expect read("pattern then\nthen |x|\nthen\nthen|xx|\nplay then") == read("then |x|xx|")
+}
+
+test "then is refused anywhere but inside a pattern" {
+  above = each(
+    "",
+    "sn |x|\n",
+    "pattern a\nsn |x|\n\n",
+    "pattern a\nthen\n\n",
+    "pattern a\nplay a\n",
+    "pattern a\n\nsn |x|\n",
+    "pattern a\nfill f from 0\n",
+    "pattern a\nfill f from 0\nsn |x|\n",
+  )
+
+  expect read("{above}then\nsn |x|\n{each("", "play a")}") fails Mistake {
+    line: above.count("\n") + 1,
+    message: "then can only come inside a pattern, with no blank line above it",
+  }
+}
+
 table Wrong | text: Str                              | line: Int       | message: Str {
   stray     | "hh |x|\n\nsn x.x."                    | 3               | "expected pattern, fill, play or a row such as snare |. x . x|"
+  then_word | "pattern a\nthen a\nplay a"            | 2               | "expected pattern, fill, play or a row such as snare |. x . x|"
+  then_only | "pattern a\nthen"                      | 1               | "a song with headings needs a play line"
   unplayed  | "pattern a\nsn |x|"                    | 1               | "a song with headings needs a play line"
   cut_off   | "pattern a\n\nsn |x|\nplay a"          | 3               | "these rows need a heading, since the song has a play line"
   past_play | "pattern a\nplay a\nsn |x|"            | 3               | "these rows need a heading, since the song has a play line"
