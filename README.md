@@ -53,6 +53,9 @@ play cross x3 cross+ending
   Its steps divide just that part. `groove+roll` is `groove` with `roll` in its last bar.
 - **`play`** gives the order. `x3` plays the name or the group before it three times in all, as in
   `play intro (groove x3 groove+roll) x4`. Several play lines are read as one.
+- **A label** starts a section, which runs to the next label. It's a name and a colon at the start
+  of a play line, as in `play Verse-1: groove x3`. It may be used again, or match a pattern's name,
+  and it changes no hit. It's refused inside a group, or with a count or nothing after it.
 - A song with no headings and no play line is just blocks of rows, played from top to bottom.
 - **A comment** starts at a line's first `#`, in a song or a kit, and may hold anything. That `#`
   has to be at the start of the line or after white space, so `crash |x...|#...|` and `verse#1` are

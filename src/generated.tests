@@ -110,7 +110,7 @@ fn Fill.over(self, bar: [Tap]) -> List<Tap> {
 
 // A word of a play line. It's in `depth` groups: it opens those that it needs, and closes those
 // that the next word doesn't, or all of its own if `ends_groups`. A group has its last word's
-// count.
+// count. It only shows its label if it starts a line outside every group.
 type Depth = Int where 0 <= it <= 3
 type Fills = List<Few> where it.size <= 3
 
@@ -122,6 +122,7 @@ data Word {
   ends_groups: Bool,
   extra_group_times: Few,
   ends_line: Bool,
+  label: Few?,
 }
 
 // A plain song has no headings, and is each word's pattern as a block of rows.
@@ -143,6 +144,11 @@ fn depth_after(words: [Word], index: Int) -> Int {
   if words[index].ends_groups { 0 } else { min(words[index].depth, next.depth) }
 }
 
+fn label_at(words: [Word], index: Int) -> Int? {
+  may_have_one = index == 0 or (words[index - 1].ends_line and depth_after(words, index - 1) == 0)
+  if may_have_one { words[index].label } else { none }
+}
+
 fn count_text(extra_times: Int) -> Text {
   if extra_times == 0 { "" } else { " x{extra_times + 1}" }
 }
@@ -150,6 +156,7 @@ fn count_text(extra_times: Int) -> Text {
 fn play_text(words: [Word]) -> Text {
   var text = "play", depth = 0
   for index, word in words {
+    if label_at(words, index) is some(label) { text.add(" p{label}:") }
     fills = word.fills.map(fill => "+f{fill}").join("")
     text.add(" {"(".repeat(word.depth - depth)}p{word.pattern}{fills} x{word.extra_times + 1}")
     depth = depth_after(words, index)

@@ -1,5 +1,5 @@
-// Reads what follows `play`, such as `intro (groove x3 groove+roll) x2`. A song's play lines are
-// read as one, so a group may go on over several of them.
+// Reads what follows `play`, such as `Verse: intro (groove x3 groove+roll) x2`. A song's play lines
+// are read as one, so a group may go on over several of them.
 import ./form { Part }
 import ./source { Line, Mistake }
 
@@ -7,8 +7,14 @@ import ./source { Line, Mistake }
 data Place { parts: Int, bars: Int }
 data Group { start: Place, line: Int }
 
+// The line where a section starts, and its first and last bars, counting from 1.
+pub data Section { line: Int, first: Int, last: Int }
+
+pub data Order { parts: List<Part>, sections: List<Section> }
+
 type Reader {
   parts: List<Part> = [],
+  sections: List<Section> = [],
   bars: Int = 0,
   open_groups: List<Group> = [],
   phrase: Place? = none,  // The start of what a count would repeat.
@@ -59,12 +65,34 @@ fn separate_words(text: Str) -> Text {
   text.split('+').map(piece => piece.trim()).join("+").replace("(", " ( ").replace(")", " ) ")
 }
 
+// Separates a line's label, if it has one, from what it plays.
+fn cut_label(text: Str) -> (Str?, Str) {
+  (name, some(rest)) = text.cut(':') else return (none, text)
+  if source.is_name(name) { (name, rest) } else { (none, text) }
+}
+
+// A section starts with bars of its own, so that no repeat can reach across its label.
+fn Reader.check_label(self, line: Line, label: Str, first_word: Str?) {
+  word = first_word else fail line.mistake("there's nothing after the label {label}")
+  if is_count(word) {
+    fail line.mistake("{word} can't come straight after a label")
+  }
+
+  if not @open_groups.is_empty() { fail line.mistake("a label can't be inside a group") }
+}
+
 // `look_up` returns the numbers of the bars that a word stands for. It's called in playing order.
-pub fn read(lines: [Line], look_up: fn(Line, Str) -> List<Int> fails Mistake) -> List<Part> {
+pub fn read(lines: [Line], look_up: fn(Line, Str) -> List<Int> fails Mistake) -> Order {
   var reader = Reader {}
   for line in lines {
     if line.text.is_empty() { fail line.mistake("there's nothing after play") }
-    spaced = separate_words(line.text)
+    (label, rest) = cut_label(line.text)
+    spaced = separate_words(rest)
+    if label is some(name) { reader.check_label(line, name, spaced.words().first()) }
+    if label is not none or reader.sections.is_empty() {
+      reader.sections.push(Section { line: line.number, first: reader.bars + 1, last: reader.bars })
+    }
+
     for word in spaced.words() {
       match word {
         "(" => reader.open_group(line)
@@ -73,11 +101,13 @@ pub fn read(lines: [Line], look_up: fn(Line, Str) -> List<Int> fails Mistake) ->
         else => reader.add_bars(line, look_up(line, word))
       }
     }
+
+    reader.sections[reader.sections.size - 1].last = reader.bars
   }
 
   if reader.open_groups.last() is some(group) {
     fail Mistake { line: group.line, message: "this ( is never closed" }
   }
 
-  reader.parts
+  Order { parts: reader.parts, sections: reader.sections }
 }

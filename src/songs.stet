@@ -143,12 +143,12 @@ fn play_in_order(blocks: [Block]) -> Song {
 fn play_by_name(sheet: Sheet) -> Song {
   var library = Library {}, played = BarNumbers {}
   for block in sheet.blocks { library.add(block) }
-  parts = play.read(
+  order = play.read(
     sheet.play_lines,
     (line, word) => library.look_up(line, word).map(bar => played.number(bar)),
   )
 
-  Song { bars: played.numbers.keys(), order: form.expand(parts) }
+  Song { bars: played.numbers.keys(), order: form.expand(order.parts) }
 }
 
 // A song is either plain blocks of rows, or named patterns and play lines. A mixture is refused, so

@@ -101,6 +101,13 @@ test "then is refused anywhere but inside a pattern" {
   }
 }
 
+test "a label is one name at the start of its line, with a colon straight after it" {
+  expect read("pattern a\nsn |x|\nplay a: a\nplay a:a") == read("sn |x|x|")
+
+  words = each("a : a", ": a", "a b: a", "a a: a", "b: c: a", "(b: a)", "a+b: a", "b:: a", "a b:")
+  expect read("pattern a\nplay {words}") fails Mistake { line: 2, .. }
+}
+
 table Wrong | text: Str                              | line: Int       | message: Str {
   stray     | "hh |x|\n\nsn x.x."                    | 3               | "expected pattern, fill, play or a row such as snare |. x . x|"
   then_word | "pattern a\nthen a\nplay a"            | 2               | "expected pattern, fill, play or a row such as snare |. x . x|"
