@@ -2,7 +2,7 @@
 import unicode
 import ./bars { Bar, Hit, Instant }
 import ./form
-import ./fraction { Fraction }
+import ./fraction { Fraction, Span }
 import ./grid { Cell, Grid }
 import ./kits { Kit, Limb }
 import ./limbs { Sticking }
@@ -90,8 +90,8 @@ fn Page.rows(self, bar: Bar, stickings: [Sticking]) -> List<Row> {
 }
 
 // Names the row's limb beside it, or if it has several, puts a letter under each hit.
-fn Page.draw_row(self, columns: Grid, row: Row) -> Text {
-  steps = "{@label(row.instrument)}|{columns.draw(grid.cells(row.hits))}|"
+fn Page.draw_row(self, span: Span, columns: Grid, row: Row) -> Text {
+  steps = "{@label(row.instrument)}|{columns.draw(grid.cells(span, row.hits))}|"
   used = Limb.all.filter(limb => row.strokes.any(stroke => stroke.limb == limb))
   match used {
     [] => "{steps}\n"
@@ -113,10 +113,10 @@ fn explain_impossible(kit: Kit, instant: Instant) -> Text {
   "  # impossible at {instant.time}: {needs.join(", ")}\n"
 }
 
-fn Page.draw_bar(self, kit: Kit, bar: Bar, stickings: [Sticking]) -> Text {
+fn Page.draw_bar(self, kit: Kit, span: Span, bar: Bar, stickings: [Sticking]) -> Text {
   rows = @rows(bar, stickings)
-  columns = Grid(rows.flat_map(row => grid.cells(row.hits)))
-  var text = rows.map(row => @draw_row(columns, row)).join("")
+  columns = Grid(span, rows.flat_map(row => grid.cells(span, row.hits)))
+  var text = rows.map(row => @draw_row(span, columns, row)).join("")
   var impossible = List<Instant>()
   for index, instant in bar.instants {
     if stickings[index] is none { impossible.push(instant) }
@@ -141,7 +141,8 @@ fn draw(kit: Kit, song: Song) -> Chart {
     bar = song.bars[number]
     stickings = limbs.assign(kit, bar)
     if stickings.has(none) { flagged.push(names[number]) }
-    patterns.add("\n{heading(names[number], use)}{page.draw_bar(kit, bar, stickings)}")
+    drawing = page.draw_bar(kit, fraction.whole_bar, bar, stickings)
+    patterns.add("\n{heading(names[number], use)}{drawing}")
   }
 
   var summary =

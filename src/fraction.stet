@@ -1,4 +1,6 @@
 // Exact positions in a bar.
+import big
+
 part proofs/fraction
 
 // No number above 1 divides both.
@@ -65,9 +67,6 @@ pub fn Fraction.is_soon_after(self, earlier: Fraction) -> Bool {
   gap <= (i128(@denominator) * earlier.denominator - 1) / 8
 }
 
-// This fraction of `whole`, rounded down. It's for drawing, and never for a hit's time.
-pub fn Fraction.share_of(self, whole: Size) -> Int { Int(i128(whole) * @numerator / @denominator) }
-
 // A part of a bar, which includes `start` and stops just short of `end`.
 pub data Span { start: Fraction, end: Fraction } where start.is_before(end)
 
@@ -100,6 +99,37 @@ pub fn Span.step(self, index: Int, steps: Int) -> Fraction? {
   numerator = from * steps + (to - from) * index
   prove from * steps <= numerator < to * steps
   Fraction(numerator, denominator)
+}
+
+// How far through the span a time is, as a numerator and a denominator. They can need 189 bits.
+fn Span.progress(self, time: Fraction) -> (big.Integer, big.Integer) {
+  require @has(time)
+
+  gone = i128(time.numerator) * @start.denominator - i128(@start.numerator) * time.denominator
+  length = i128(@end.numerator) * @start.denominator - i128(@start.numerator) * @end.denominator
+  above = big.Integer.from_i128(gone).mul_int(@end.denominator)
+  (above, big.Integer.from_i128(length).mul_int(time.denominator))
+}
+
+// The quotient, rounded down, or none if it needs more than 64 bits.
+fn divide(above: big.Integer, below: big.Integer) -> Int? {
+  division = above.div_rem_floor(below) else panic("a span has a length")
+  division.quotient.to_int()
+}
+
+// The fewest equal steps of the span that have one at `time`, unless that needs more than 64 bits.
+pub fn Span.steps_for(self, time: Fraction) -> Int? {
+  if self == whole_bar { return time.denominator }  // This is only for speed.
+  (above, below) = @progress(time)
+  divide(below, above.magnitude.gcd(below.magnitude).to_integer())
+}
+
+// Stretches the span to `width` columns, and returns the one that `time` falls in.
+pub fn Span.column_of(self, time: Fraction, width: Size) -> Int {
+  // This too is only for speed.
+  if self == whole_bar { return Int(i128(width) * time.numerator / time.denominator) }
+  (above, below) = @progress(time)
+  divide(above.mul_int(width), below) else panic("a column is less than the width")
 }
 
 // No two steps of a row fall together.

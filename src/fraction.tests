@@ -38,3 +38,18 @@ test "times that a float would confuse are kept apart" {
   expect Fraction(huge - 2, huge - 1).is_before(Fraction(huge - 1, huge))
   expect Span { start: Fraction(1, huge), end: Fraction(1, 2) }.step(1, 2) is none
 }
+
+test "a step's time leads back to its share of the span" (
+  a: u16,
+  b: u16,
+  c: u16,
+  done: u8,
+  left: u8,
+) {
+  whole = Int(a) + b + 1 + c
+  span = Span { start: Fraction(a, whole), end: Fraction(Int(a) + b + 1, whole) }
+  steps = Int(done) + left + 1
+  time = span.step(done, steps) else panic("these numbers are small")
+  expect span.steps_for(time) == Fraction(done, steps).denominator
+  expect span.column_of(time, 48) == 48 * Int(done) / steps
+}
