@@ -80,7 +80,13 @@ fn read_fill_heading(line: Line) -> (Str, Span) {
 }
 
 // What a play line can name.
-type Library { patterns: Map<Text, List<Bar>> = Map(), fills: Map<Text, Fill> = Map() }
+pub data Library { patterns: Map<Text, List<Bar>> = Map(), fills: Map<Text, Fill> = Map() }
+
+fn Library.new(blocks: [Block]) -> Library {
+  var library = Library {}
+  for block in blocks { library.add(block) }
+  library
+}
 
 fn Library.new_name(self, line: Line, text: Str) -> Text {
   name = line.read_name(text)
@@ -114,16 +120,25 @@ fn Library.add(edit self, block: Block) {
   }
 }
 
-// Looks up `groove` or `groove+roll+crash`. Fills go on a pattern's last bar, from left to right.
-fn Library.look_up(self, line: Line, word: Str) -> List<Bar> {
-  names = word.split('+').map(name => line.read_name(name))
-  var bars = @patterns.get(names[0]) else fail line.mistake("there's no pattern named {names[0]}")
-  last = bars.size - 1
-  for name in names[1..] {
-    fill = @fills.get(name) else fail line.mistake("there's no fill named {name}")
-    bars[last] = bars[last].with_fill(fill)
+// A word of a play line, such as `groove` or `groove+roll+crash`.
+pub data Cue { pattern: Text, fills: List<Text> }
+
+fn Library.read_cue(self, line: Line, word: Str) -> Cue {
+  var fills = word.split('+').map(name => line.read_name(name))
+  pattern = fills.remove(0)
+  if not @patterns.has(pattern) { fail line.mistake("there's no pattern named {pattern}") }
+  for name in fills {
+    if not @fills.has(name) { fail line.mistake("there's no fill named {name}") }
   }
 
+  Cue { pattern, fills }
+}
+
+// Fills go on a pattern's last bar, from left to right.
+fn Library.bars_of(self, cue: Cue) -> List<Bar> {
+  var bars = @patterns[cue.pattern]
+  last = bars.size - 1
+  for name in cue.fills { bars[last] = bars[last].with_fill(@fills[name]) }
   bars
 }
 
@@ -141,11 +156,11 @@ fn play_in_order(blocks: [Block]) -> Song {
 }
 
 fn play_by_name(sheet: Sheet) -> Song {
-  var library = Library {}, played = BarNumbers {}
-  for block in sheet.blocks { library.add(block) }
+  library = Library(sheet.blocks)
+  var played = BarNumbers {}
   order = play.read(
     sheet.play_lines,
-    (line, word) => library.look_up(line, word).map(bar => played.number(bar)),
+    (line, word) => library.bars_of(library.read_cue(line, word)).map(bar => played.number(bar)),
   )
 
   Song { bars: played.numbers.keys(), order: form.expand(order.parts) }
@@ -165,4 +180,36 @@ pub fn read(input: [u8], kit_instruments: [Text] = []) -> Song {
 pub proof fn kit_changes_no_hit(input: [u8], kit_instruments: [Text]) {
   claim if read(input, kit_instruments) returns _ { not read(input) fails _ }
   claim if read(input, kit_instruments) returns song and read(input) returns same { same == song }
+}
+
+// A song in its writer's own names. `cues` has each different cue once, in the order that they're
+// first played, and `order` has an index into it for each bar that's played.
+pub data Score {
+  library: Library,
+  play_lines: List<Line>,
+  sections: List<play.Section>,
+  cues: List<Cue>,
+  order: List<Int>,
+}
+
+// Reads a song that `read` has accepted. One with no play line has no names, and so no score.
+pub fn read_score(input: [u8]) -> Score? {
+  Sheet { blocks, play_lines } = Sheet(source.lines(input))
+  if play_lines.is_empty() { return none }
+
+  library = Library(blocks)
+  var numbers = Map<Cue, Int>()
+  order = play.read(play_lines, (line, word) => {
+    cue = library.read_cue(line, word)
+    next = numbers.size
+    List.filled(library.patterns[cue.pattern].size, numbers.get_or_insert(cue, next))
+  })
+
+  Score {
+    library,
+    play_lines,
+    sections: order.sections,
+    cues: numbers.keys(),
+    order: form.expand(order.parts),
+  }
 }

@@ -108,6 +108,21 @@ test "a label is one name at the start of its line, with a colon straight after 
   expect read("pattern a\nplay {words}") fails Mistake { line: 2, .. }
 }
 
+test "a score has the cue for each bar, even where two cues have the same hits" {
+  score = read_score(with_fills + "(long+stop + roll groove) x2\nplay B: long+roll")
+    else panic("the song has a play line")
+  expect score.cues == [
+    Cue { pattern: "long", fills: ["stop", "roll"] },
+    Cue { pattern: "groove", fills: [] },
+    Cue { pattern: "long", fills: ["roll"] },
+  ]
+
+  expect score.order == [0, 0, 1, 0, 0, 1, 2, 2]
+  expect score.sections.map(section => (section.first, section.last)) == [(1, 6), (7, 8)]
+}
+
+test "a song with no play line has no score" { expect read_score(each("", "sn |x|")) is none }
+
 table Wrong | text: Str                              | line: Int       | message: Str {
   stray     | "hh |x|\n\nsn x.x."                    | 3               | "expected pattern, fill, play or a row such as snare |. x . x|"
   then_word | "pattern a\nthen a\nplay a"            | 2               | "expected pattern, fill, play or a row such as snare |. x . x|"
