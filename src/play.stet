@@ -111,3 +111,21 @@ pub fn read(lines: [Line], look_up: fn(Line, Str) -> List<Int> fails Mistake) ->
 
   Order { parts: reader.parts, sections: reader.sections }
 }
+
+// Spaces a line's words in the one standard way.
+fn tidy(text: Str) -> Text {
+  (label, rest) = cut_label(text)
+  spaced = separate_words(rest)
+  words = spaced.words().list().join(" ").replace("( ", "(").replace(" )", ")")
+  if label is some(name) { "{name}: {words}" } else { words }
+}
+
+fn Section.note(self) -> Text {
+  if @first == @last { "  # bar {@first}" } else { "  # bars {@first}-{@last}" }
+}
+
+// Writes the lines that `read` found these sections in, one for one.
+pub fn write(lines: [Line], sections: [Section]) -> Text {
+  notes = Map.of(sections, section => (section.line, section.note()))
+  lines.map(line => "play {tidy(line.text)}{notes.get(line.number) else ""}\n").join("")
+}

@@ -64,3 +64,24 @@ test "a wrong play line is refused" {
 test "of several groups that aren't closed, the innermost is named" {
   expect order("(1\n2\n(3\n(4)") fails Mistake { line: 3, message: "this ( is never closed" }
 }
+
+fn rewritten(text: Str) -> Text { write(source.lines(text), read_digits(text).sections) }
+
+test "lines are written one for one, with each section's bars" {
+  expect rewritten("1 # count in\nA:22   x02\n1\nA:\t( 1\n)\nx1000") == """
+    play 1  # bar 1
+    play A: 22 x02  # bars 2-6
+    play 1
+    play A: (1  # bars 7-1006
+    play )
+    play x1000
+
+    """
+}
+
+test tidy {
+  "a\t + b +c  d"      => "a+b+c d"
+  "( ( a )x2)(b)c(d )" => "((a) x2) (b) c (d)"
+  "A:("                => "A: ("
+  ") ) x1 ( ("         => ")) x1 (("
+}
