@@ -10,6 +10,7 @@ import ./songs { Song }
 
 const page_width = 80
 
+// A whole chart, or a piece of one. It's playable if nothing in it is flagged.
 pub data Chart { text: Text, is_playable: Bool }
 
 // A to Z, then AA, AB and so on.
@@ -31,12 +32,13 @@ fn play_lines(order: [Int], names: [Text]) -> Text {
   lines.map(line => "{line}\n").join("")
 }
 
-// Where a bar is first played, counting from 1, and how often.
-data Use { first: Int = 0, times: Int = 0 }
+// The bar where something is first played, counting from 1, and how often it's played.
+pub data Use { first: Int = 0, times: Int = 0 }
 
-fn find_uses(song: Song) -> List<Use> {
-  var all = List.filled(song.bars.size, Use {})
-  for index, number in song.order {
+// Returns a use for each number below `count`, where `order` has a number for each bar.
+pub fn find_uses(order: [Int], count: Size) -> List<Use> {
+  var all = List.filled(count, Use {})
+  for index, number in order {
     edit use = all[number]
     if use.times == 0 { use.first = index + 1 }
     use.times += 1
@@ -45,18 +47,22 @@ fn find_uses(song: Song) -> List<Use> {
   all
 }
 
-fn heading(name: Str, use: Use) -> Text {
-  if use.times == 1 { return "pattern {name}  # bar {use.first}\n" }
-  "pattern {name}  # {use.times} times, first at bar {use.first}\n"
+pub fn heading(title: Str, use: Use) -> Text {
+  if use.times == 1 { return "{title}  # bar {use.first}\n" }
+  "{title}  # {use.times} times, first at bar {use.first}\n"
+}
+
+pub fn list_flagged(names: [Text]) -> Text {
+  if names.is_empty() { "" } else { "# ! marks impossible moments in {names.join(", ")}\n" }
 }
 
 // What all of a chart's bars have in common: the order of the rows, and the room for their names.
-type Page { ranks: Map<Text, Int> = Map(), label_width: Int = 1 }
+pub type Page { ranks: Map<Text, Int> = Map(), label_width: Int = 1 }
 
-fn Page.new(kit: Kit, song: Song) -> Page {
+pub fn Page.new(kit: Kit, bars: [Bar]) -> Page {
   var page = Page {}
   for rank, instrument in kit.reach.keys() { page.ranks[instrument] = rank }
-  for hit in song.bars.flat_map(bar => bar.hits()) {
+  for hit in bars.flat_map(bar => bar.hits()) {
     page.label_width = max(page.label_width, unicode.display_width(hit.instrument))
   }
 
@@ -113,48 +119,61 @@ fn explain_impossible(kit: Kit, instant: Instant) -> Text {
   "  # impossible at {instant.time}: {needs.join(", ")}\n"
 }
 
-fn Page.draw_bar(self, kit: Kit, span: Span, bar: Bar, stickings: [Sticking]) -> Text {
+// Draws one span of a bar, and flags the impossible moments whose times are played.
+pub fn Page.draw_bar(
+  self,
+  kit: Kit,
+  span: Span,
+  bar: Bar,
+  is_played: fn(Fraction) -> Bool,
+) -> Chart {
+  claim result.is_playable == every instant in bar.instants {
+    if is_played(instant.time) {
+      any chosen: List<Limb> { limbs.can_play(kit, instant.hits, chosen) }
+    }
+  }
+
+  stickings = limbs.assign(kit, bar)
   rows = @rows(bar, stickings)
   columns = Grid(span, rows.flat_map(row => grid.cells(span, row.hits)))
   var text = rows.map(row => @draw_row(span, columns, row)).join("")
   var impossible = List<Instant>()
   for index, instant in bar.instants {
-    if stickings[index] is none { impossible.push(instant) }
+    if stickings[index] is none and is_played(instant.time) { impossible.push(instant) }
   }
 
-  if impossible.is_empty() { return text }
+  if impossible.is_empty() { return Chart { text, is_playable: true } }
   text.add(@underline(columns, impossible.map(instant => Cell { time: instant.time, text: "!" })))
   for instant in impossible { text.add(explain_impossible(kit, instant)) }
-  text
+  Chart { text, is_playable: false }
 }
 
 fn draw(kit: Kit, song: Song) -> Chart {
   claim result.is_playable == every bar in song.bars { limbs.can_play_bar(kit, bar) }
 
   names = List.filled_by(song.bars.size, bar_name)
-  page = Page(kit, song)
+  page = Page(kit, song.bars)
   var patterns = "", flagged = List<Text>()
-  for number, use in find_uses(song) {
+  for number, use in find_uses(song.order, song.bars.size) {
     invariant flagged.is_empty()
       == every done in song.bars[..number] { limbs.can_play_bar(kit, done) }
 
-    bar = song.bars[number]
-    stickings = limbs.assign(kit, bar)
-    if stickings.has(none) { flagged.push(names[number]) }
-    drawing = page.draw_bar(kit, fraction.whole_bar, bar, stickings)
-    patterns.add("\n{heading(names[number], use)}{drawing}")
+    drawing = page.draw_bar(kit, fraction.whole_bar, song.bars[number], _ => true)
+    if not drawing.is_playable { flagged.push(names[number]) }
+    patterns.add("\n{heading("pattern {names[number]}", use)}{drawing.text}")
   }
 
-  var summary =
+  summary =
     "# {song.order.size.with_noun("bar", "bars")}, {song.bars.size.with_commas()} different\n"
-  if not flagged.is_empty() {
-    summary.add("# ! marks impossible moments in {flagged.join(", ")}\n")
-  }
-
   Chart {
-    text: summary + play_lines(song.order, names) + patterns,
+    text: summary + list_flagged(flagged) + play_lines(song.order, names) + patterns,
     is_playable: flagged.is_empty(),
   }
+}
+
+pub fn Chart.check_hits(self, song: Song) {
+  read_back = songs.read(@text) catch _ { panic("the chart can't be read as a song") }
+  if read_back != song { panic("the chart doesn't expand to the song's hits") }
 }
 
 // Fails if the song has a mistake, or an instrument that the kit lacks.
@@ -171,7 +190,6 @@ pub fn make(kit: Kit, input: [u8]) -> Chart {
   song = songs.read(input, kit.reach.keys())
   kit.check_instruments(input)
   chart = draw(kit, song)
-  read_back = songs.read(chart.text) catch _ { panic("the chart can't be read as a song") }
-  if read_back != song { panic("the chart doesn't expand to the song's hits") }
+  chart.check_hits(song)
   chart
 }
