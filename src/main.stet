@@ -4,6 +4,7 @@ import io
 import system
 import ./charts
 import ./kits
+import ./named
 import ./songs { Song }
 import ./source { Mistake }
 
@@ -16,6 +17,7 @@ type Command =
 
 data ChartOptions {
   kit: cli.FileOrDash,  // which limbs reach each instrument, in lines such as "snare: LH RH"
+  named: Bool,          // keep the song's own names, play lines and sections
 }
 
 ChartOptions is cli.Cli { kit as "-k --kit KIT" }
@@ -45,20 +47,25 @@ fn print_hits(song: Song) {
 }
 
 // Returns whether the song can be played.
-fn print_chart(song_file: cli.FileOrDash, kit_file: cli.FileOrDash) -> Bool {
-  if song_file.path() is none and kit_file.path() is none {
+fn print_chart(song_file: cli.FileOrDash, options: ChartOptions) -> Bool {
+  if song_file.path() is none and options.kit.path() is none {
     fail Failure.bad_input("the song and the kit can't both come from standard input")
   }
 
-  kit = load(kit_file, kits.read)
-  chart = load(song_file, input => charts.make(kit, input))
+  kit = load(options.kit, kits.read)
+  chart = load(song_file, input => if options.named {
+    named.make(kit, input)
+  } else {
+    charts.make(kit, input)
+  })
+
   io.with_stdout(add => add(chart.text)) catch e { fail Failure.lost_output("{e}") }
   chart.is_playable
 }
 
 fn run(command: Command) -> u8 {
   match command {
-    :chart(file, options) => if print_chart(file, options.kit) { 0 } else { 1 }
+    :chart(file, options) => if print_chart(file, options) { 0 } else { 1 }
     :hits(file) => {
       print_hits(load(file, songs.read))
       0

@@ -152,3 +152,92 @@ test "marks that only look like an instrument's name are hits" with scenarios {
     }
   })
 }
+
+test "--named keeps a song's names and labels, and the plain chart doesn't" with scenarios {
+  with_tool(() => {
+    song = "pattern a\nkick |x|\nthen\nkick |xx|\n\nplay One: a\nplay Two: a\n"
+    expect run_command("chart - --kit kit", input: song) == CommandResult {
+      stdout: """
+        # 4 bars, 2 different
+        play (A B) x2
+
+        pattern A  # 2 times, first at bar 1
+          kick |x                                               |  # right foot
+
+        pattern B  # 2 times, first at bar 2
+          kick |x                       x                       |  # right foot
+
+        """,
+    }
+
+    expect run_command("chart - --kit kit --named", input: song) == CommandResult {
+      stdout: """
+        # 4 bars
+        play One: a  # bars 1-2
+        play Two: a  # bars 3-4
+
+        pattern a  # 2 times, first at bar 1
+          kick |x                                               |  # right foot
+        then
+          kick |x                       x                       |  # right foot
+
+        """,
+    }
+  })
+}
+
+test "--named gives the plain chart of a song with no play line" with scenarios {
+  with_tool(() => {
+    song = each("", "kick |x|x|", "tom |x|\nride |x|", "kick |?|", "bell |x|")
+    expect run_command("chart - -k kit --named", input: song)
+      == run_command("chart - -k kit", input: song)
+  })
+}
+
+test "hits plays the blocks after then, and ignores labels" with scenarios {
+  with_tool(() => {
+    song = """
+      pattern a
+      kick  |x|xx|
+      # a bar's rest
+      then
+      then
+      snare |.x.x|
+
+      fill f from 3/4
+      tom |xx|
+
+      play One: a
+      play Two: a+f
+      """
+    expect run_command("hits -", input: song) == CommandResult {
+      stdout: """
+        1 0 kick x
+        2 0 kick x
+        2 1/2 kick x
+        4 1/4 snare x
+        4 3/4 snare x
+        5 0 kick x
+        6 0 kick x
+        6 1/2 kick x
+        8 1/4 snare x
+        8 3/4 tom x
+        8 7/8 tom x
+
+        """,
+    }
+  })
+}
+
+test "every command refuses a label in a group, and then in a fill" with scenarios {
+  with_tool(() => {
+    command = each("hits song.drums", "chart song.drums -k kit", "chart song.drums -k kit --named")
+    scenarios.write_file("song.drums", "pattern a\nkick |x|\n\nplay One: (a\nplay Two: a) x2\n")
+    expect run_command(command) == refusal("song.drums:5: a label can't be inside a group")
+
+    song = "pattern a\nkick |x|\nthen\nkick |xx|\n\nfill f from 1/2\ntom |xx|\nthen\ntom |x|\n\nplay a+f\n"
+    scenarios.write_file("song.drums", song)
+    expect run_command(command)
+      == refusal("song.drums:8: then can only come inside a pattern, with no blank line above it")
+  })
+}

@@ -1,7 +1,7 @@
 // Reads a song's text, and works out which bars are played.
 import ./bars { Bar, Fill }
 import ./form
-import ./fraction { Span }
+import ./fraction { Fraction, Span }
 import ./play
 import ./rows
 import ./source { Line }
@@ -132,6 +132,11 @@ fn Library.read_cue(self, line: Line, word: Str) -> Cue {
   }
 
   Cue { pattern, fills }
+}
+
+// Whether none of these fills replaces what's at `time`.
+pub fn Library.leaves(self, fills: [Text], time: Fraction) -> Bool {
+  fills.all(name => not @fills[name].span.has(time))
 }
 
 // Fills go on a pattern's last bar, from left to right.

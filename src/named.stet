@@ -1,0 +1,120 @@
+// Writes the named chart, which keeps the song's own play lines, patterns and fills.
+import ./bars { Bar }
+import ./charts { Chart, Page, Use }
+import ./fraction { Fraction, Span }
+import ./kits { Kit }
+import ./limbs
+import ./play
+import ./songs { Cue, Library, Score }
+
+// The patterns and the fills that are played, each in order of first playing.
+data Uses { patterns: Map<Text, Use> = Map(), fills: Map<Text, Use> = Map() }
+
+fn Uses.new(score: Score) -> Uses {
+  var found = Uses {}
+  for number, by_bar in charts.find_uses(score.order, score.cues.size) {
+    cue = score.cues[number]
+    length = score.library.patterns[cue.pattern].size
+    starts = by_bar.times / length
+    found.patterns.get_or_insert(cue.pattern, Use { first: by_bar.first }).times += starts
+    for name in Set.of(cue.fills) {
+      found.fills.get_or_insert(name, Use { first: by_bar.first + length - 1 }).times += starts
+    }
+  }
+
+  found
+}
+
+// The moments that a fill could replace, and that are played at least once. Each is a time in a
+// fill or in a pattern's last bar, after that one's name.
+type Kept = Set<(Text, Fraction)>
+
+// Adds the moments of `bar` that none of the `later` fills replaces.
+fn keep(edit kept: Kept, library: Library, name: Text, bar: Bar, later: [Text]) {
+  for instant in bar.instants {
+    if library.leaves(later, instant.time) { kept.add((name, instant.time)) }
+  }
+}
+
+fn find_kept(library: Library, cues: [Cue]) -> Kept {
+  var kept = Set<(Text, Fraction)>()
+  for cue in cues {
+    bars = library.patterns[cue.pattern]
+    keep(edit kept, library, cue.pattern, bars[bars.size - 1], cue.fills)
+    for at, name in cue.fills {
+      keep(edit kept, library, name, library.fills[name].bar, cue.fills[at + 1..])
+    }
+  }
+
+  kept
+}
+
+fn draw_pattern(page: Page, kit: Kit, kept: Kept, name: Text, bars: [Bar]) -> Chart {
+  var text = "", is_playable = true
+  for index, bar in bars {
+    is_last = index == bars.size - 1
+    drawing =
+      page.draw_bar(kit, fraction.whole_bar, bar, time => not is_last or kept.has((name, time)))
+    text.add(drawing.text)
+    if not is_last { text.add("then\n") }
+    if not drawing.is_playable { is_playable = false }
+  }
+
+  Chart { text, is_playable }
+}
+
+fn fill_title(name: Str, span: Span) -> Text {
+  to = if span.end == fraction.whole_bar.end { "" } else { " to {span.end}" }
+  "fill {name} from {span.start}{to}"
+}
+
+fn draw(kit: Kit, score: Score) -> Chart {
+  library = score.library
+  used = Uses(score)
+  kept = find_kept(library, score.cues)
+  pattern_bars = used.patterns.keys().flat_map(name => library.patterns[name])
+  page = Page(kit, pattern_bars + used.fills.keys().map(name => library.fills[name].bar))
+
+  var blocks = "", flagged = List<Text>()
+  for name, use in used.patterns {
+    drawing = draw_pattern(page, kit, kept, name, library.patterns[name])
+    if not drawing.is_playable { flagged.push(name) }
+    blocks.add("\n{charts.heading("pattern {name}", use)}{drawing.text}")
+  }
+
+  for name, use in used.fills {
+    fill = library.fills[name]
+    drawing = page.draw_bar(kit, fill.span, fill.bar, time => kept.has((name, time)))
+    if not drawing.is_playable { flagged.push(name) }
+    blocks.add("\n{charts.heading(fill_title(name, fill.span), use)}{drawing.text}")
+  }
+
+  summary = "# {score.order.size.with_noun("bar", "bars")}\n{charts.list_flagged(flagged)}"
+  Chart {
+    text: summary + play.write(score.play_lines, score.sections) + blocks,
+    is_playable: flagged.is_empty(),
+  }
+}
+
+// Refuses what the plain chart does. A song with no play line has no names, and gets that chart.
+pub fn make(kit: Kit, input: [u8]) -> Chart {
+  // These are the plain chart's claims. They hold because both are checked before it's returned.
+  claim if succeeds {
+    songs.read(result.text) == songs.read(input, kit.reach.keys())
+  }
+
+  claim if succeeds and songs.read(input, kit.reach.keys()) returns song {
+    result.is_playable == every bar in song.bars { limbs.can_play_bar(kit, bar) }
+  }
+
+  song = songs.read(input, kit.reach.keys())
+  kit.check_instruments(input)
+  score = songs.read_score(input) else return charts.make(kit, input)
+  chart = draw(kit, score)
+  chart.check_hits(song)
+  if chart.is_playable == song.bars.any(bar => limbs.assign(kit, bar).has(none)) {
+    panic("the chart's flags don't agree with the bars that are played")
+  }
+
+  chart
+}

@@ -1,0 +1,188 @@
+const rock_kit = "crash: RH LH\nride: RH\nhihat: RH LH\ntom: RH LH\nsnare: LH RH\nkick: RF\n"
+
+fn chart_of(song: Str) -> Chart { make(kits.read(rock_kit), song) }
+
+test "a song is charted in its own names, with its sections" {
+  song = """
+    pattern verse
+    hihat |xxxxxxxx|xxxxxxxo|
+    snare |.x.x|.x.x|
+    kick  |x...xx..|x..x.x..|
+
+    pattern chorus
+    ride  |xxxx|
+    snare |.X.X|
+
+    pattern count
+    hihat |xxxx|
+
+    fill roll from 1/2
+    snare |xxxx....|
+    tom   |....xxxx|
+
+    fill hit from 0 to 1/8
+    crash |x|
+    kick  |x|
+
+    play count
+    play Verse: verse x3 verse+roll
+    play Chorus: chorus+hit chorus x6
+    play chorus+roll
+    play Verse: verse x2
+    play End: chorus+hit
+    """
+  text = """
+    # 22 bars
+    play count  # bar 1
+    play Verse: verse x3 verse+roll  # bars 2-9
+    play Chorus: chorus+hit chorus x6  # bars 10-17
+    play chorus+roll
+    play Verse: verse x2  # bars 18-21
+    play End: chorus+hit  # bar 22
+
+    pattern count  # bar 1
+      hihat |x           x           x           x           |  # right hand
+
+    pattern verse  # 6 times, first at bar 2
+      hihat |x     x     x     x     x     x     x     x     |  # right hand
+      snare |.           x           .           x           |  # left hand
+      kick  |x     .     .     .     x     x     .     .     |  # right foot
+    then
+      hihat |x     x     x     x     x     x     x     o     |  # right hand
+      snare |.           x           .           x           |  # left hand
+      kick  |x     .     .     x     .     x     .     .     |  # right foot
+
+    pattern chorus  # 9 times, first at bar 10
+      ride  |x           x           x           x           |  # right hand
+      snare |.           X           .           X           |  # left hand
+
+    fill roll from 1/2  # 2 times, first at bar 9
+      tom   |.     .     .     .     x     x     x     x     |  # R right hand, L left hand
+      #                              L     R     L     R
+      snare |x     x     x     x     .     .     .     .     |  # R right hand, L left hand
+      #      L     R     L     R
+
+    fill hit from 0 to 1/8  # 2 times, first at bar 10
+      crash |x                                               |  # right hand
+      kick  |x                                               |  # right foot
+
+    """
+  expect chart_of(song) == Chart { text, is_playable: true }
+}
+
+test "play lines, counts and spans are tidied, and only what's played is listed" {
+  song = """
+    pattern spare
+    ride |x|
+
+    pattern b
+    kick |x.x.|
+
+    pattern a
+    kick |xx|
+    then
+
+    fill stop from 2/4 to 4/4
+
+    fill late from 3/4
+    snare |x@3/4 x@801/1000|
+
+    fill slow from 0 to 2/4
+    tom |x.x.x.|
+
+    play a:   ( a + late+stop+late   # my note
+    play (b) x2 ) x2
+    play x3
+    play b: b+slow x1
+    """
+  text = """
+    # 25 bars
+    play a: (a+late+stop+late  # bars 1-24
+    play (b) x2) x2
+    play x3
+    play b: b+slow x1  # bar 25
+
+    pattern a  # 6 times, first at bar 1
+      kick  |x                       x                       |  # right foot
+    then
+
+    pattern b  # 13 times, first at bar 3
+      kick  |x                       x                       |  # right foot
+
+    fill late from 3/4  # 6 times, first at bar 2
+      snare |x@3/4    x@801/1000                             |  # R right hand, L left hand
+      #      L        R
+
+    fill stop from 1/2  # 6 times, first at bar 2
+
+    fill slow from 0 to 1/2  # bar 25
+      tom   |x               x               x               |  # right hand
+
+    """
+  expect chart_of(song) == Chart { text, is_playable: true }
+}
+
+test "an impossible moment that a fill always replaces isn't flagged" {
+  song = """
+    pattern big
+    crash |.x|
+    tom   |.x|
+    snare |xx|
+
+    fill roll from 1/2
+    snare |xxx|
+
+    play big+roll x2
+    """
+  text = """
+    # 2 bars
+    play big+roll x2  # bars 1-2
+
+    pattern big  # 2 times, first at bar 1
+      crash |.                       x                       |
+      tom   |.                       x                       |
+      snare |x                       x                       |  # left hand
+
+    fill roll from 1/2  # 2 times, first at bar 1
+      snare |x               x               x               |  # left hand
+
+    """
+  expect chart_of(song) == Chart { text, is_playable: true }
+}
+
+test "an impossible moment is flagged where it's written" {
+  song = """
+    pattern big
+    crash |.x|
+    tom   |.x|
+    snare |xx|
+
+    fill smash from 1/2
+    crash |.x|
+    ride  |xx|
+    hihat |.x|
+
+    play big+smash big
+    """
+  text = """
+    # 2 bars
+    # ! marks impossible moments in big, smash
+    play big+smash big  # bars 1-2
+
+    pattern big  # 2 times, first at bar 1
+      crash |.                       x                       |
+      tom   |.                       x                       |
+      snare |x                       x                       |  # left hand
+      #                              !
+      # impossible at 1/2: crash (RH LH), snare (LH RH), tom (RH LH)
+
+    fill smash from 1/2  # bar 1
+      crash |.                       x                       |
+      ride  |x                       x                       |  # right hand
+      hihat |.                       x                       |
+      #                              !
+      # impossible at 3/4: crash (RH LH), hihat (RH LH), ride (RH)
+
+    """
+  expect chart_of(song) == Chart { text, is_playable: false }
+}
