@@ -11,9 +11,11 @@ pub data Hit { tap: Tap, column: Int, limb: Int? = none }
 // `steps` is none for a row of timed hits.
 pub data Row { drum: Text, steps: Int?, hits: List<Hit> }
 
+// One bar of a pattern, or a fill. `ticks` has the start and the end of what its rows divide.
 pub data Pattern {
   name: Text,
   note: Text,
+  ticks: (Int, Int),
   rows: List<Row>,
   flagged_columns: List<Int>,
   explanations: List<Text>,
@@ -35,7 +37,7 @@ fn inked_columns(line: Str) -> List<Int> {
   List.filled_by(line.size, column => column)[first_column..].filter(column => line[column] != ' ')
 }
 
-fn read_row(line: Str) -> Row {
+fn read_row(line: Str, start: Int, end: Int) -> Row {
   expect line.starts_with("  ") and line[3..first_column] == " |"
   drum = line[2..3]
   cells = line.cut_last('|').0
@@ -49,10 +51,10 @@ fn read_row(line: Str) -> Row {
     return Row { drum, steps: none, hits }
   }
 
-  expect ticks_per_bar % columns.size == 0
+  expect (end - start) % columns.size == 0
   var hits = List<Hit>()
   for step, column in columns {
-    tap: Tap = (ticks_per_bar / columns.size * step, drum, cells[column..column + 1])
+    tap: Tap = (start + (end - start) / columns.size * step, drum, cells[column..column + 1])
     if tap.2 != "." { hits.push(Hit { tap, column }) }
   }
 
@@ -84,16 +86,23 @@ fn read_limbs(edit row: Row, comment: Str, below: Str?, flagged_columns: [Int]) 
     == used.map(limb => "{limb_letters[limb..limb + 1]} {limb_titles[limb]}").join(", ")
 }
 
-fn read_pattern(lines: [Str]) -> Pattern {
-  (heading, some(note)) = lines[0].cut_text("  # ") else panic("a heading has no note")
-  name = heading.strip_prefix("pattern ") else panic("a pattern has no heading")
+fn read_bar(heading: Str, lines: [Str]) -> Pattern {
+  (title, some(note)) = heading.cut_text("  # ") else panic("a heading has no note")
+  (name, from, to) = match title.split(' ').list() {
+    ["pattern", name] => (name, "0", "1")
+    ["fill", name, "from", from] => (name, from, "1")
+    ["fill", name, "from", from, "to", to] => (name, from, to)
+    else => panic("a block has no heading")
+  }
+
+  ticks = (tick_of(from), tick_of(to))
   end = lines.find_where(line => line.has('!')) else lines.size
   flagged_columns = if end < lines.size { inked_columns(lines[end]) } else { [] }
   expect flagged_columns.all(column => lines[end][column] == '!')
 
-  var rows = List<Row>(), at = 1
+  var rows = List<Row>(), at = 0
   while at < end {
-    var row = read_row(lines[at])
+    var row = read_row(lines[at], ticks.0, ticks.1)
     comment = lines[at].cut_text("|  # ").1
     at += 1
     if comment is some(text) {
@@ -105,7 +114,12 @@ fn read_pattern(lines: [Str]) -> Pattern {
   }
 
   explanations = lines[min(end + 1, lines.size)..].map(line => Text(line))
-  Pattern { name, note, rows, flagged_columns, explanations }
+  Pattern { name, note, ticks, rows, flagged_columns, explanations }
+}
+
+fn read_pattern(lines: [Str]) -> Pattern {
+  expect lines[0].starts_with("pattern ")
+  read_bar(lines[0], lines[1..])
 }
 
 // Plays words from `at` up to the bracket that closes their group, or to the end.
@@ -138,6 +152,37 @@ pub fn read(text: Str) -> Chart {
   order = play(words, edit at)
   expect at == words.size
   Chart { summary, order, patterns: blocks[1..].map(read_pattern) }
+}
+
+pub data Block { heading: Text, bars: List<Pattern> }
+
+// `top` has the lines above the first heading.
+pub data NamedChart { top: List<Text>, blocks: List<Block> }
+
+pub fn read_named(text: Str) -> NamedChart {
+  lines = text.lines()
+  parts = lines.split_where(line => line.is_empty())
+  blocks = parts[1..].map(block => Block {
+    heading: block[0],
+    bars: block[1..].split_where(line => line == "then").map(bar => read_bar(block[0], bar)),
+  })
+
+  NamedChart { top: parts[0].map(line => Text(line)), blocks }
+}
+
+// A row's one limb is named for the whole row, so only a `!` shows which hits it skips. This skips
+// those at these ticks too. A row with letters shows that by itself, and is left as it was read.
+pub fn Pattern.skipping(take self, ticks: [Int]) -> Pattern {
+  for edit row in @rows {
+    if Set.of(row.hits.filter_map(hit => hit.limb)).size != 1 { continue }
+    for edit hit in row.hits {
+      if ticks.has(hit.tap.0) { hit.limb = none }
+    }
+
+    expect row.hits.any(hit => hit.limb is not none)
+  }
+
+  self
 }
 
 // In order of time, and then of instrument.

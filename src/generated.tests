@@ -195,24 +195,122 @@ fn Typed.bars(self, word: Word) -> List<List<Tap>> {
   bars
 }
 
-pub fn Typed.played(self) -> Played {
+// The index of a word for each time that one is played, in order.
+fn Typed.word_order(self) -> List<Int> {
   words = @words()
-  var played = Played {}, group_starts = List<Int>()
-  for index, word in words {
-    numbers = @bars(word).map(bar => played.number(bar))
-    if @is_plain {
-      played.order.append(numbers)
-      continue
-    }
+  if @is_plain { return List.filled_by(words.size, index => index) }
 
-    group_starts.grow_to(word.depth, played.order.size)
-    played.order.append(numbers.repeat(word.extra_times + 1))
+  var order = List<Int>(), group_starts = List<Int>()
+  for index, word in words {
+    group_starts.grow_to(word.depth, order.size)
+    order.grow_by(word.extra_times + 1, index)
     for start in reverse group_starts.split_off(depth_after(words, index)) {
-      played.order.append(played.order[start..].repeat(word.extra_group_times))
+      order.append(order[start..].repeat(word.extra_group_times))
     }
   }
 
+  order
+}
+
+pub fn Typed.played(self) -> Played {
+  var played = Played {}
+  numbers = @words().map(word => @bars(word).map(bar => played.number(bar)))
+  played.order = @word_order().flat_map(index => numbers[index])
   played
+}
+
+pub fn time_text(tick: Int) -> Text {
+  common = tick.gcd(ticks_per_bar)
+  if tick == 0 { "0" } else { "{tick / common}/{ticks_per_bar / common}" }
+}
+
+// The play lines, each with its section's bars if it starts one.
+pub fn Typed.play_lines(self) -> List<Text> {
+  words = @words()
+  word_of_bar = @word_order().flat_map(index => {
+    List.filled(@patterns[words[index].pattern].extra_bars + 1, index)
+  })
+
+  indexes = List.filled_by(words.size, index => index)
+  line_starts = indexes.filter(index => index == 0 or words[index - 1].ends_line)
+  section_starts = indexes.filter(index => index == 0 or label_at(words, index) is not none)
+  text = play_text(words)
+  var lines = text.lines().map(line => Text(line))
+  for line, start in line_starts {
+    section = section_starts.find(start) else continue
+    end = section_starts.get(section + 1) else words.size
+    first = (word_of_bar.find(start) else panic("every word is played")) + 1
+    last =
+      (word_of_bar.find_last_where(index => index < end) else panic("every word is played")) + 1
+    lines[line].add(if first == last { "  # bar {first}" } else { "  # bars {first}-{last}" })
+  }
+
+  lines
+}
+
+// A pattern or a fill as it's written. `starts` has the number of the bar for each time that it's
+// started or put on, and `heard` has the index and the tick of each moment that's ever played.
+pub data Written {
+  title: Text,
+  bars: List<List<Tap>>,
+  starts: List<Int> = [],
+  heard: Set<(Int, Int)> = Set(),
+}
+
+fn Fill.written(self, number: Int) -> Written {
+  (start, end) = (@from() * ticks_per_twelfth, @to() * ticks_per_twelfth)
+  to = if @to() == 12 { "" } else { " to {time_text(end)}" }
+  Written {
+    title: "fill f{number} from {time_text(start)}{to}",
+    bars: [taps_of(@parts, start, end)],
+  }
+}
+
+// Marks the moments that are heard when a word is played. In the last bar, each twelfth belongs to
+// the last fill that was put on it, or else to the pattern.
+fn Typed.listen(self, word: Word, edit patterns: List<Written>, edit fills: List<Written>) {
+  var owners = List.filled(12, -1)
+  for number in word.fills {
+    for twelfth in @fills[number].from()..@fills[number].to() { owners[twelfth] = number }
+  }
+
+  edit pattern = patterns[word.pattern]
+  for index, bar in pattern.bars {
+    for tap in bar {
+      if index + 1 < pattern.bars.size or owners[tap.0 / ticks_per_twelfth] == -1 {
+        pattern.heard.add((index, tap.0))
+      }
+    }
+  }
+
+  for number, edit fill in fills {
+    for tap in fill.bars[0] {
+      if owners[tap.0 / ticks_per_twelfth] == number { fill.heard.add((0, tap.0)) }
+    }
+  }
+}
+
+// What's played, in the named chart's order.
+pub fn Typed.written(self) -> List<Written> {
+  words = @words()
+  var patterns =
+    List.filled_by(3, n => Written { title: "pattern p{n}", bars: @patterns[n].bars() })
+  var fills = List.filled_by(3, n => @fills[n].written(n))
+  for word in words { @listen(word, edit patterns, edit fills) }
+
+  var bars_played = 0, pattern_order = List<Int>(), fill_order = List<Int>()
+  for index in @word_order() {
+    word = words[index]
+    pattern_order.push_unique(word.pattern)
+    patterns[word.pattern].starts.push(bars_played + 1)
+    bars_played += patterns[word.pattern].bars.size
+    for number in word.fills {
+      fill_order.push_unique(number)
+      fills[number].starts.push_unique(bars_played)
+    }
+  }
+
+  pattern_order.map(number => patterns[number]) + fill_order.map(number => fills[number])
 }
 
 // `reach` has a bit for each limb. They're listed around from `favorite`.

@@ -4,6 +4,7 @@ import ./by_eye
 import ./charts
 import ./generated { Played, Typed, TypedKit, ticks_per_bar }
 import ./kits
+import ./named
 import ./songs
 import ./source { Mistake }
 
@@ -36,14 +37,12 @@ fn is_impossible(kit: TypedKit, moment: [by_eye.Hit]) -> Bool {
 }
 
 fn explanation(kit: TypedKit, moment: [by_eye.Hit]) -> Text {
-  tick = moment[0].tap.0
-  common = tick.gcd(ticks_per_bar)
-  time = if tick == 0 { "0" } else { "{tick / common}/{ticks_per_bar / common}" }
+  time = generated.time_text(moment[0].tap.0)
   needs = moment.map(hit => "{hit.tap.1} ({kit.codes(hit.tap.1)})")
   "  # impossible at {time}: {needs.join(", ")}"
 }
 
-fn expect_right_limbs(pattern: by_eye.Pattern, kit: TypedKit) {
+fn expect_right_limbs(pattern: by_eye.Pattern, kit: TypedKit, is_played: fn(Int) -> Bool) {
   for moment in pattern.moments() {
     limbs = moment.filter_map(hit => hit.limb)
     expect Set.of(limbs).size == if is_impossible(kit, moment) { 0 } else { moment.size }
@@ -52,7 +51,8 @@ fn expect_right_limbs(pattern: by_eye.Pattern, kit: TypedKit) {
     }
   }
 
-  impossible = pattern.moments().filter(moment => is_impossible(kit, moment))
+  impossible =
+    pattern.moments().filter(moment => is_impossible(kit, moment) and is_played(moment[0].tap.0))
   expect pattern.flagged_columns == impossible.map(moment => moment[0].column)
   expect pattern.explanations == impossible.map(moment => explanation(kit, moment))
 }
@@ -63,7 +63,7 @@ test "a printed column has a free limb for each hit, or is flagged because it ca
 ) {
   chart = chart_of(song, kit)
   shown = by_eye.read(chart.text)
-  for pattern in shown.patterns { expect_right_limbs(pattern, kit) }
+  for pattern in shown.patterns { expect_right_limbs(pattern, kit, _ => true) }
 
   flagged = shown.patterns.filter(pattern => not pattern.flagged_columns.is_empty())
   names = flagged.map(pattern => pattern.name).join(", ")
@@ -91,11 +91,19 @@ test "a chart that's read by eye has the model's hits, lined up" (song: Typed, k
 }
 
 // The fewest steps that have all of these hits, unless that's over 96.
-fn fewest_steps(hits: [by_eye.Hit]) -> Int? {
-  var step_size = ticks_per_bar
-  for hit in hits { step_size = step_size.gcd(hit.tap.0) }
-  steps = ticks_per_bar / step_size
+fn fewest_steps(hits: [by_eye.Hit], start: Int, end: Int) -> Int? {
+  var step_size = end - start
+  for hit in hits { step_size = step_size.gcd(hit.tap.0 - start) }
+  steps = (end - start) / step_size
   if steps <= 96 { steps } else { none }
+}
+
+fn expect_right_rows(pattern: by_eye.Pattern, kit: TypedKit) {
+  expect pattern.rows.map(row => row.drum)
+    == kit.drums().filter(drum => pattern.hits().any(hit => hit.tap.1 == drum))
+  for row in pattern.rows {
+    expect row.steps == fewest_steps(row.hits, pattern.ticks.0, pattern.ticks.1)
+  }
 }
 
 fn note_on(order: [Text], name: Str) -> Text {
@@ -113,9 +121,7 @@ test "a chart counts its bars, and has its rows in the kit's order and their few
     == "# {shown.order.size.with_noun("bar", "bars")}, {shown.patterns.size} different"
   for pattern in shown.patterns {
     expect pattern.note == note_on(shown.order, pattern.name)
-    expect pattern.rows.map(row => row.drum)
-      == kit.drums().filter(drum => pattern.hits().any(hit => hit.tap.1 == drum))
-    for row in pattern.rows { expect row.steps == fewest_steps(row.hits) }
+    expect_right_rows(pattern, kit)
   }
 }
 
@@ -128,24 +134,87 @@ fn by_preference(limbs: [Int], tick: Int, last_struck: Map<Int, Int>) -> List<In
   })
 }
 
+fn expect_preferred_limbs(pattern: by_eye.Pattern, kit: TypedKit) {
+  var last_struck = Map<Int, Int>()
+  for moment in pattern.moments().filter(moment => not is_impossible(kit, moment)) {
+    tick = moment[0].tap.0
+    needs = moment.map(hit => by_preference(kit.limbs(hit.tap.1), tick, last_struck))
+    var busy = List<Int>()
+    for index, limbs in needs {
+      limb = limbs.first_where(
+        limb => not busy.has(limb) and has_assignment(needs[index + 1..], busy + [limb])
+      ) else panic("the moment can be played")
+      expect moment[index].limb == limb
+      busy.push(limb)
+      last_struck[limb] = tick
+    }
+  }
+}
+
 test "the first instrument by name gets the limb that it prefers, if the rest can be played" (
   song: Typed,
   kit: TypedKit,
 ) {
   for pattern in by_eye.read(chart_of(song, kit).text).patterns {
-    var last_struck = Map<Int, Int>()
-    for moment in pattern.moments().filter(moment => not is_impossible(kit, moment)) {
-      tick = moment[0].tap.0
-      needs = moment.map(hit => by_preference(kit.limbs(hit.tap.1), tick, last_struck))
-      var busy = List<Int>()
-      for index, limbs in needs {
-        limb = limbs.first_where(
-          limb => not busy.has(limb) and has_assignment(needs[index + 1..], busy + [limb])
-        ) else panic("the moment can be played")
-        expect moment[index].limb == limb
-        busy.push(limb)
-        last_struck[limb] = tick
-      }
+    expect_preferred_limbs(pattern, kit)
+  }
+}
+
+fn with_names(song: Typed) -> Typed { Typed { ..song, is_plain: false } }
+
+fn named_chart_of(song: Typed, kit: TypedKit) -> charts.Chart {
+  named.make(kits.read(kit.text()), song.text())
+}
+
+test "a named chart has the model's hits and the plain chart's verdict, and charts as itself" (
+  typed: Typed,
+  kit: TypedKit,
+) {
+  song = with_names(typed)
+  chart = named_chart_of(song, kit)
+  expect read_by_program(chart.text) == song.played()
+  expect chart.is_playable == chart_of(song, kit).is_playable
+  expect named.make(kits.read(kit.text()), chart.text) == chart
+}
+
+fn heading_of(written: generated.Written) -> Text {
+  times = if written.starts.size == 1 { "" } else { "{written.starts.size} times, first at " }
+  "{written.title}  # {times}bar {written.starts[0]}"
+}
+
+test "a named chart has the model's play lines, headings and bar numbers" (
+  typed: Typed,
+  kit: TypedKit,
+) {
+  song = with_names(typed)
+  shown = by_eye.read_named(named_chart_of(song, kit).text)
+  expect shown.blocks.map(block => block.heading) == song.written().map(heading_of)
+
+  var summary: List<Text> = ["# {song.played().order.size.with_noun("bar", "bars")}"]
+  flagged = shown.blocks.filter(block => block.bars.any(bar => not bar.flagged_columns.is_empty()))
+  names = flagged.map(block => block.bars[0].name).join(", ")
+  if not flagged.is_empty() { summary.push("# ! marks impossible moments in {names}") }
+  expect shown.top == summary + song.play_lines()
+}
+
+test "a named chart draws each bar as it's written, and flags just what's played and can't be" (
+  typed: Typed,
+  kit: TypedKit,
+) {
+  song = with_names(typed)
+  shown = by_eye.read_named(named_chart_of(song, kit).text)
+  for number, written in song.written() {
+    bars = shown.blocks[number].bars
+    expect bars.map(bar => bar.hits().map(hit => hit.tap)) == written.bars
+    for index, bar in bars {
+      expect_lined_up(bar)
+      expect_right_rows(bar, kit)
+      impossible = bar.moments().filter(moment => is_impossible(kit, moment))
+      unheard = impossible
+        .map(moment => moment[0].tap.0)
+        .filter(tick => not written.heard.has((index, tick)))
+      expect_right_limbs(bar.skipping(unheard), kit, tick => not unheard.has(tick))
+      expect_preferred_limbs(bar, kit)
     }
   }
 }
