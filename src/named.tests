@@ -186,3 +186,88 @@ test "an impossible moment is flagged where it's written" {
     """
   expect chart_of(song) == Chart { text, is_playable: false }
 }
+
+// The names that the chart's second line lists.
+fn flagged_in(song: Str) -> Text {
+  chart = chart_of(song)
+  expect chart.is_playable == charts.make(kits.read(rock_kit), song).is_playable
+  chart.text.lines()[1].strip_prefix("# ! marks impossible moments in ") else ""
+}
+
+// `big` can't be played at 1/2 of its last bar, `long` in its first, and `smash` at its start.
+const clashes = """
+  pattern calm
+  pattern big
+  then
+  ride |.x|
+  tom |.x|
+  snare |.x|
+  pattern long
+  ride |.x|.|
+  tom |.x|.|
+  snare |.x|.|
+  fill smash from 1/2
+  ride |x|
+  tom |x|
+  snare |x|
+  fill early from 0 to 1/2
+  fill middle from 1/2 to 2/3
+  fill late from 2/3
+
+  """
+
+table Playing    | order: Str                      | flagged: Str {
+  unused         | "calm"                          | ""
+  always_covered | "big+middle x2 calm"            | ""
+  once_bare      | "big+middle x9 big"             | "big"
+  just_missed    | "big+early+late"                | "big"
+  other_pattern  | "big calm+middle"               | "big"
+  earlier_bar    | "long+middle"                   | "long"
+  same_hits      | "big+smash"                     | "smash"
+  by_either_fill | "big+middle big+smash+middle"   | ""
+  fill_covered   | "calm+smash+middle"             | ""
+  fill_covers    | "calm+middle+smash"             | "smash"
+  put_on_again   | "calm+smash+middle+smash"       | "smash"
+  chart_order    | "calm+smash long big+late long" | "long, big, smash"
+}
+
+test "a moment is flagged just when it's played at least once" {
+  playing = each(Playing.all)
+  expect flagged_in("{clashes}play {playing.order}") == playing.flagged
+}
+
+test "a fill that's always replaced is still listed, and nothing in it is flagged" {
+  expect chart_of("{clashes}play calm+smash+middle").text == """
+    # 1 bar
+    play calm+smash+middle  # bar 1
+
+    pattern calm  # bar 1
+
+    fill smash from 1/2  # bar 1
+      ride  |x                                               |
+      tom   |x                                               |
+      snare |x                                               |
+
+    fill middle from 1/2 to 2/3  # bar 1
+
+    """
+}
+
+test "rows line up with a name that's drawn but never heard, and not with one that's left out" {
+  song = "pattern a\ncrash |x|\npattern b\ntom |x|\nfill f from 0\nkick |x|\nplay "
+  expect chart_of(song + "a+f").text.contains("\n  kick  |x")
+  expect chart_of(song + "b+f").text.contains("\n  tom  |x")
+}
+
+test "a named chart of an awkward song charts as itself" {
+  song = each(
+    "pattern then\nthen\nthen\nplay x2:(\nplay then)x02\nplay then: then",
+    "pattern play\nfill from from 0 to 1\nkick |x|\nplay play+from+from",
+    "pattern a\nfill f from 1/4000000001 to 1/4000000000\nkick |x@1/4000000001|\nplay a+f",
+    "pattern a\nfill f from 1/9223372036854775806\nkick |x@1/2 x@9223372036854775806/9223372036854775807|\nplay a+f",
+    "pattern a\nfill f from 1/4000000000000000000\nkick |x.|\ntom |.x|\nsnare |x@1/3|\nplay a+f",
+  )
+
+  chart = chart_of(song)
+  expect chart_of(chart.text) == chart
+}
