@@ -27,6 +27,15 @@ expect_same_hits() {
   cmp first.hits second.hits
 }
 
+# The named chart has the song's hits, and charts as itself.
+expect_named_chart() {
+  expect_exit "$1" chart "$2" --kit "$kit" --named
+  mv out named
+  expect_same_hits "$2" named
+  expect_exit "$1" chart named --kit "$kit" --named
+  cmp named out
+}
+
 expect_exit 1 chart "$examples/song.drums" --kit "$kit"
 diff "$examples/song.chart" out
 expect_same_hits "$examples/song.drums" "$examples/song.chart"
@@ -35,12 +44,15 @@ expect_same_hits "$examples/song.drums" "$examples/song.chart"
 expect_exit 1 chart - --kit "$kit" < "$examples/song.chart"
 diff "$examples/song.chart" out
 
+expect_named_chart 1 "$examples/song.drums"
+
 expect_exit 2 hits missing
 grep -q 'no such file' err
 
 if [ -w /dev/full ]; then
   expect_lost_output hits "$examples/song.drums"
   expect_lost_output chart "$examples/song.drums" --kit "$kit"
+  expect_lost_output chart "$examples/song.drums" --kit "$kit" --named
 fi
 
 # A million bars.
@@ -48,6 +60,9 @@ printf 'pattern a\nkick |x|\nfill f from 1/2\ntom |xxx|\nplay (a x3 a+f) x250000
 expect_exit 0 chart long --kit "$kit"
 grep -qx 'play (A x3 B) x250000' out
 expect_same_hits long out
+expect_named_chart 0 long
+grep -qxF 'play (a x3 a+f) x250000  # bars 1-1000000' out
+grep -qx 'fill f from 1/2  # 250000 times, first at bar 4' out
 
 # Ten thousand different bars, each with the binary digits of its number against a triplet.
 awk 'BEGIN {
@@ -60,6 +75,16 @@ awk 'BEGIN {
 expect_exit 0 chart varied --kit "$kit"
 grep -qx '# 10,000 bars, 10,000 different' out
 expect_same_hits varied out
+
+# Ten thousand sections, each with a pattern of two blocks and a fill of its own.
+awk 'BEGIN {
+  for (n = 1; n <= 10000; n++) {
+    printf "pattern p%d\nride |xxx|\nthen\nkick |xx|\n", n
+    printf "fill f%d from 1/%d\nsnare |xx.x|\nplay S%d: p%d+f%d\n", n, n + 1, n, n, n
+  }
+}' > sections
+expect_named_chart 0 sections
+grep -qxF 'play S10000: p10000+f10000  # bars 19999-20000' out
 
 # A row of a million bars, with and without a second row joined to its end.
 awk 'BEGIN { printf "kick |"; for (bar = 0; bar < 1000000; bar++) printf "x.|" }' > wide
