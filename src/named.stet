@@ -1,8 +1,8 @@
 // Writes the named chart, which keeps the song's own play lines, patterns and fills.
-import ./bars { Bar }
+import ./bars { Bar, Instant }
 import ./charts { Chart, Page, Use }
 import ./fraction { Fraction, Span }
-import ./kits { Kit }
+import ./kits { Kit, Limb }
 import ./limbs
 import ./play
 import ./songs { Cue, Library, Score }
@@ -29,27 +29,95 @@ fn Uses.new(score: Score) -> Uses {
 // fill or in a pattern's last bar, after that one's name.
 type Kept = Set<(Text, Fraction)>
 
+// There's a moment at `time`, which none of the `later` fills replaces.
+spec fn is_left(library: Library, instants: [Instant], later: [Text], time: Fraction) -> Bool {
+  (any instant in instants { instant.time == time }) and not library.replaces(later, time)
+}
+
+// The cue plays what's written at `time` in this pattern's last bar.
+spec fn plays_pattern(library: Library, cue: Cue, name: Text, time: Fraction) -> Bool {
+  name == cue.pattern
+    and library.patterns.get(name) is some(bars)
+    and bars.last() is some(bar)
+    and is_left(library, bar.instants, cue.fills, time)
+}
+
+// The cue has this fill at `at`, and plays what's written in it at `time`.
+spec fn plays_fill(library: Library, cue: Cue, at: Int, name: Text, time: Fraction) -> Bool {
+  cue.fills.get(at) == name
+    and library.fills.get(name) is some(fill)
+    and is_left(library, fill.bar.instants, cue.fills[at + 1..], time)
+}
+
+spec fn plays(library: Library, cue: Cue, name: Text, time: Fraction) -> Bool {
+  plays_pattern(library, cue, name, time)
+    or any at in 0..cue.fills.size { plays_fill(library, cue, at, name, time) }
+}
+
 // Adds the moments of `bar` that none of the `later` fills replaces.
 fn keep(edit kept: Kept, library: Library, name: Text, bar: Bar, later: [Text]) {
-  for instant in bar.instants {
+  claim every other: Text, time: Fraction {
+    kept.has((other, time))
+      == ((old kept).has((other, time))
+        or (other == name and is_left(library, bar.instants, later, time)))
+  }
+
+  for at, instant in bar.instants {
+    invariant every other: Text, time: Fraction {
+      kept.has((other, time))
+        == ((old kept).has((other, time))
+          or (other == name and is_left(library, bar.instants[..at], later, time)))
+    }
+
     if library.leaves(later, instant.time) { kept.add((name, instant.time)) }
   }
 }
 
-fn find_kept(library: Library, cues: [Cue]) -> Kept {
-  var kept = Set<(Text, Fraction)>()
-  for cue in cues {
-    bars = library.patterns[cue.pattern]
-    keep(edit kept, library, cue.pattern, bars[bars.size - 1], cue.fills)
-    for at, name in cue.fills {
-      keep(edit kept, library, name, library.fills[name].bar, cue.fills[at + 1..])
+fn keep_cue(edit kept: Kept, library: Library, cue: Cue) {
+  claim every name: Text, time: Fraction {
+    kept.has((name, time)) == ((old kept).has((name, time)) or plays(library, cue, name, time))
+  }
+
+  bars = library.patterns[cue.pattern]
+  keep(edit kept, library, cue.pattern, bars[bars.size - 1], cue.fills)
+  for at, fill in cue.fills {
+    invariant every name: Text, time: Fraction {
+      kept.has((name, time))
+        == ((old kept).has((name, time))
+          or plays_pattern(library, cue, name, time)
+          or any done in 0..at { plays_fill(library, cue, done, name, time) })
     }
+
+    keep(edit kept, library, fill, library.fills[fill].bar, cue.fills[at + 1..])
+  }
+}
+
+fn find_kept(library: Library, cues: [Cue]) -> Kept {
+  claim every name: Text, time: Fraction {
+    result.has((name, time)) == any cue in cues { plays(library, cue, name, time) }
+  }
+
+  var kept = Set<(Text, Fraction)>()
+  for at, cue in cues {
+    invariant every name: Text, time: Fraction {
+      kept.has((name, time)) == any done in cues[..at] { plays(library, done, name, time) }
+    }
+
+    keep_cue(edit kept, library, cue)
   }
 
   kept
 }
 
 fn draw_pattern(page: Page, kit: Kit, kept: Kept, name: Text, bars: [Bar]) -> Chart {
+  claim result.is_playable == every index, bar in bars {
+    every instant in bar.instants {
+      if index + 1 < bars.size or kept.has((name, instant.time)) {
+        any chosen: List<Limb> { limbs.can_play(kit, instant.hits, chosen) }
+      }
+    }
+  }
+
   var text = "", is_playable = true
   for index, bar in bars {
     is_last = index == bars.size - 1

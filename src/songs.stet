@@ -1,5 +1,5 @@
 // Reads a song's text, and works out which bars are played.
-import ./bars { Bar, Fill }
+import ./bars { Bar, Fill, Instant }
 import ./form
 import ./fraction { Fraction, Span }
 import ./play
@@ -134,16 +134,54 @@ fn Library.read_cue(self, line: Line, word: Str) -> Cue {
   Cue { pattern, fills }
 }
 
+// One of these fills replaces what's at `time`.
+pub spec fn Library.replaces(self, fills: [Text], time: Fraction) -> Bool {
+  any name in fills { @fills.get(name) is some(fill) and fill.span.has(time) }
+}
+
 // Whether none of these fills replaces what's at `time`.
 pub fn Library.leaves(self, fills: [Text], time: Fraction) -> Bool {
+  claim result == not @replaces(fills, time)
+
   fills.all(name => not @fills[name].span.has(time))
+}
+
+// The instant is written in `bar` or in one of the fills, and no fill that comes later replaces it.
+spec fn Library.is_left(self, bar: Bar, fills: [Text], instant: Instant) -> Bool {
+  (bar.instants.has(instant) and not @replaces(fills, instant.time)) or any at, name in fills {
+    @fills.get(name) is some(fill)
+      and fill.bar.instants.has(instant)
+      and not @replaces(fills[at + 1..], instant.time)
+  }
 }
 
 // Fills go on a pattern's last bar, from left to right.
 fn Library.bars_of(self, cue: Cue) -> List<Bar> {
+  spec written = @patterns[cue.pattern]
+  claim result.size == written.size
+  claim every index, bar in result {
+    if index + 1 < result.size {
+      bar == written[index]
+    } else {
+      every instant: Instant {
+        bar.instants.has(instant) == @is_left(written[index], cue.fills, instant)
+      }
+    }
+  }
+
   var bars = @patterns[cue.pattern]
   last = bars.size - 1
-  for name in cue.fills { bars[last] = bars[last].with_fill(@fills[name]) }
+  for at, name in cue.fills {
+    invariant bars.size == written.size and every index in 0..last { bars[index] == written[index] }
+    invariant if last >= 0 {
+      every instant: Instant {
+        bars[last].instants.has(instant) == @is_left(written[last], cue.fills[..at], instant)
+      }
+    }
+
+    bars[last] = bars[last].with_fill(@fills[name])
+  }
+
   bars
 }
 
