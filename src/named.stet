@@ -62,13 +62,7 @@ fn keep(edit kept: Kept, library: Library, name: Text, bar: Bar, later: [Text]) 
         or (other == name and is_left(library, bar.instants, later, time)))
   }
 
-  for at, instant in bar.instants {
-    invariant every other: Text, time: Fraction {
-      kept.has((other, time))
-        == ((old kept).has((other, time))
-          or (other == name and is_left(library, bar.instants[..at], later, time)))
-    }
-
+  for instant in bar.instants {
     if library.leaves(later, instant.time) { kept.add((name, instant.time)) }
   }
 }
@@ -98,14 +92,7 @@ fn find_kept(library: Library, cues: [Cue]) -> Kept {
   }
 
   var kept = Set<(Text, Fraction)>()
-  for at, cue in cues {
-    invariant every name: Text, time: Fraction {
-      kept.has((name, time)) == any done in cues[..at] { plays(library, done, name, time) }
-    }
-
-    keep_cue(edit kept, library, cue)
-  }
-
+  for cue in cues { keep_cue(edit kept, library, cue) }
   kept
 }
 
