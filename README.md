@@ -5,6 +5,7 @@ with repeats folded and impossible moments marked.
 
     stet build                                                 # writes tmp/main
     tmp/main chart examples/song.drums --kit examples/rock.kit
+    tmp/main chart examples/song.drums --kit examples/rock.kit --named
     tmp/main hits examples/song.drums                          # bar, time, instrument, mark
     printf 'ride |xxx|\nkick |xxxx|\n' | tmp/main chart - --kit examples/rock.kit
 
@@ -109,13 +110,48 @@ pattern D  # bar 12
   # impossible at 1/2: crash (RH LH), snare (LH RH), tom (RH LH)
 ```
 
+## Named charts
+
+`--named` charts a song in your own names. This too is a song, and charting it again with `--named`
+and the same kit gives the same text. A song with no play line has no names, and gets its plain
+chart.
+
+```
+# 10 bars
+play Verse: verse x3  # bars 1-8
+play verse+roll
+play End: verse  # bars 9-10
+
+pattern verse  # 5 times, first at bar 1
+  hihat |x     x     x     x     x     x     x     x     |  # right hand
+  snare |.           x           .           x           |  # left hand
+then
+  hihat |x     x     x     x     x     x     x     o     |  # right hand
+  snare |.           x           .           x           |  # left hand
+
+fill roll from 1/2  # bar 8
+  tom   |x       x       x       x       x       x       |  # R right hand, L left hand
+  #      R       L       R       L       R       L
+```
+
+- Your play lines come first, one for one and without your comments. Each section's first line
+  gives its bars, and what comes before the first label is a section too.
+- Then come the patterns that are played, in order of first playing, and then the fills. A pattern
+  is drawn without its fills, and counts each time that it's started. A fill counts each bar that
+  it's put on, once.
+- A fill is stretched to the width of a bar, and its sticking starts afresh. Its timed hits and its
+  `impossible at` lines give times in the bar.
+- An impossible moment is marked in the pattern or the fill where it's written. If a fill replaces
+  it every time, it isn't flagged, and its hits just get no limbs. So the exit code is the plain
+  chart's.
+
 ## What's proved, and what isn't
 
 Each stage below is proved by itself, for every input on which it returns. The code that reads your
 text and passes it from one stage to the next is only tested. That includes finding the rows, bars
 and steps, reading a timed hit or a fill's `from` and `to`, and working out the order of the bars
 from play lines or plain blocks. So it's tested, and not proved, that a whole song has just the hits
-that you typed.
+that you typed. Labels and `then` are part of that reading.
 - **Times.** A step's time is its exact share of the bar or the fill. Times are in lowest terms, so
   two that are the same moment are always equal.
 - **Rows.** Each step that isn't a rest becomes one hit, with its mark, at that step's time. In a
@@ -127,23 +163,31 @@ that you typed.
 - **Lining up.** The rows of a block that's accepted have the same number of bars. Each bar has just
   the hits that its rows gave it: none is lost, moved, doubled or invented. No instrument is struck
   twice at one moment, and no two moments of a bar have the same time.
-- **Fills.** A fill replaces what's in its span, and leaves the rest of the bar alone. Which bar it
-  goes on, and the order of several fills, are only tested.
+- **Fills.** A fill replaces what's in its span, and leaves the rest of the bar alone. Fills go on a
+  pattern's last bar and change no other, and a later one wins. Reading their names from a play line
+  is only tested.
 - **Limbs.** At each moment, every hit gets a limb that reaches it, and no limb gets two. A moment
   is left without limbs only if no assignment exists, and a song is judged playable just when it has
   no such moment. Printing the limbs and `!` marks, and the exit code, are only tested.
+- **Flags in a named chart.** A moment of a fill, or of a pattern's last bar, counts as played just
+  when some word of the play lines has it with no later fill over it. A pattern or a fill is judged
+  playable just when every moment of it that counts as played has an assignment. Finding those
+  words, and listing each pattern and fill that they name, are only tested.
 - **Folding.** Bars with the same hits are equal however they were typed, and bars share a number
   just when they're equal. The folded order expands to exactly the order that was played.
 
 Checked for every chart: its text is read back before it's printed, and the program stops unless it
 has precisely the song's hits. That uses the reader that read the song, so it can't show a slip in
-that reader.
+that reader. A named chart also stops the program unless it's judged playable just when the plain
+chart would be.
 
 Also only tested: that a valid song is accepted, that a `#` which touches the text before it is
 refused, the line and message for a mistake, reading kits, which of several possible limbs is
-chosen, the layout, how short the chart is, and what `hits` prints.
+chosen, the layout, how short the chart is, and what `hits` prints. So are a named chart's play
+lines, counts and bar numbers, and that it charts as itself.
 
 Generated songs are compared with an independent model. They have rows of up to 97 steps, timed
-hits, patterns of several bars, fills, nested groups and plain blocks. Their charts are read by a
-second reader, which shares no code with the program. The hits that it finds are compared with the
-model's, and the limbs and `!` marks with a brute-force search.
+hits, patterns of several bars and blocks, fills, nested groups, labels and plain blocks. Their
+plain and named charts are read by a second reader, which shares no code with the program. The hits
+and bar numbers that it finds are compared with the model's, and the limbs and `!` marks with a
+brute-force search.
