@@ -9,8 +9,8 @@
 1. A hit falls at exactly the fraction of the bar where I typed it. Nothing is rounded.
 2. A fill replaces its part of the bar, and leaves the rest alone.
 3. No limb is given two instruments at once, or one that my kit says it can't reach.
-4. A moment is flagged just when it's played and there's no way at all to play it. So a named chart's
-   exit code is always the plain chart's.
+4. A moment is flagged just when it's played and there's no way at all to play it. So a named
+   chart's exit code is always the plain chart's.
 5. Every chart is accepted as a song, and expanding it gives back precisely the hits that I typed.
 6. A mistake in my song or kit is refused with its line number. No hit is dropped silently.
 7. A `#` that touches the text before it never starts a comment, so it can't drop a hit or a repeat.
