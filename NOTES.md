@@ -1,13 +1,15 @@
 # Notes
 
 ## Open questions about the spec
-- Should `--named` give the same text twice for a song with no play line? It gives the plain chart,
-  as asked. That has a play line, so charting it again with `--named` gives a named chart of A, B
-  and C, which is the same from then on. I took "the same text" to be about named charts only.
+- How should a named chart show a kept hit and a fill's hit that fall together? The ticket doesn't
+  say. Drawing each block by itself would break rules 3 and 4, since both hits could get the same
+  hand, or be impossible only together. So I judge them together, and add comments where the rows
+  can't say it all. The last five rules below have the details.
 
 ## Rules that must always hold
 1. A hit falls at exactly the fraction of the bar where I typed it. Nothing is rounded.
-2. A fill replaces its part of the bar, and leaves the rest alone.
+2. A fill replaces its part of the bar. It changes no hit outside its span, and no hit of an
+   instrument that it keeps.
 3. No limb is given two instruments at once, or one that my kit says it can't reach.
 4. A moment is flagged just when it's played and there's no way at all to play it. So a named
    chart's exit code is always the plain chart's.
@@ -15,13 +17,19 @@
 6. A mistake in my song or kit is refused with its line number. No hit is dropped silently.
 7. A `#` that touches the text before it never starts a comment, so it can't drop a hit or a repeat.
 8. `chart` never plays the name of one of my kit's instruments, between two bars, as hits.
-9. Charting a named chart again, with `--named` and the same kit, gives the same text.
+9. Charting a named chart again, with `--named` and the same kit, gives the same text. This isn't
+   about the plain chart that a song with no play line gets.
 10. Every bar number in a named chart is the one that `hits` gives that bar.
 11. A label changes no hit.
 
 ## Other rules that a user would notice
 - Each moment is judged alone, with no regard to speed. A jump between two drums is never too fast.
-- A fill replaces every instrument in its span. To keep the kick going, give the fill a kick row.
+- A fill replaces every instrument in its span but those after `keep`. It keeps what the bar has by
+  then, so it can keep an earlier fill's hits, but can't bring back what that one removed.
+- `keep` with no instrument, one that's listed twice, and one that has a row in that fill, even of
+  rests, are mistakes on the heading's line.
+- Every word after `keep` is an instrument, even `to` or `keep`. Being kept doesn't make an
+  instrument known to the check for two rows on one line.
 - Folding needn't find the shortest form.
 - The plain chart folds bars when their hits and marks are the same, however they were typed. It
   names them A, B, C in order of first playing.
@@ -34,11 +42,12 @@
   To keep an instrument on one limb, list only that limb in the kit.
 - When instruments at one moment want the same limb, the first by name gets it, if the rest can
   still be played.
-- No hit at an impossible moment is given a limb.
-- `chart` refuses an instrument that isn't in the kit, even in a pattern that isn't played.
+- No hit at a moment that's marked `!` is given a limb in its row.
+- `chart` refuses an instrument that isn't in the kit, even in a pattern or a fill that isn't
+  played, and even if it's only kept.
 - Names are single words, and case matters. Patterns and fills can't share a name, or have one such
   as `x2`. A label can be any name, even `x2`, and needs no space after its colon.
-- `then` isn't a reserved name: an instrument, a pattern, a fill or a label may have it.
+- `then` and `keep` aren't reserved names: an instrument, a pattern, a fill or a label may have one.
 - A blank line ends a pattern, so a `then` after one is refused.
 - A named chart keeps counts as they were typed, even `x1` or `x02`, and never wraps a play line.
 - In a named chart, a fill that later fills wholly replace is still listed and counted. A moment
@@ -46,7 +55,7 @@
 - Any Unicode space around a name between two bars is ignored, as it is between steps.
 - Only one mistake in a song is reported. Bad UTF-8, a wrong line break or a touching `#` comes
   first, wherever it is, then two rows on one line, and then the rest.
-- With several fills on one bar, a later one wins where they overlap.
+- With several fills on one bar, a later one wins where they overlap, but for what it keeps.
 - A fill's timed hits are times in the bar, and not shares of the fill.
 - A line that has only a comment doesn't end a pattern or a block.
 - Any Unicode space will do before a `#`. A zero-width character isn't a space, but a `#` with only
@@ -59,3 +68,12 @@
 - Text is UTF-8, and lines end with LF or CR LF. The other line breaks that an editor may show are
   refused: a bare CR, a form feed, U+000B, U+0085, U+2028 and U+2029. But a blank line may have a CR
   or a form feed, and the text may end with a CR.
+- A named chart lists a fill's kept instruments in its heading, in my order, and copies no kept row.
+- There, a limb in a row is right every time that its hit is played, whatever is kept with it.
+  Patterns choose first and then fills, in the chart's order, and each leaves limbs for the rest.
+  So a fill that keeps an instrument can change the sticking of a pattern that it's put on.
+- If no one choice is left that suits every playing of a moment, its hits get no limbs in their
+  rows. Comments below give the limbs for each word of the play lines that can be played there.
+- A moment that's only impossible with kept hits is marked in the last fill that has a hit in it,
+  with the words of the play lines that have it. A kept hit still has a limb in its own pattern.
+- A written moment that's impossible is only flagged if enough of it is ever left to be impossible.
