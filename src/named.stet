@@ -27,7 +27,7 @@ fn Uses.new(score: Score) -> Uses {
 
 // The moments that a fill could replace, and that are played at least once. Each is a time in a
 // fill or in a pattern's last bar, after that one's name.
-type Kept = Set<(Text, Fraction)>
+type Heard = Set<(Text, Fraction)>
 
 // There's a moment at `time`, which none of the `later` fills replaces.
 spec fn is_left(library: Library, instants: [Instant], later: [Text], time: Fraction) -> Bool {
@@ -55,51 +55,51 @@ spec fn plays(library: Library, cue: Cue, name: Text, time: Fraction) -> Bool {
 }
 
 // Adds the moments of `bar` that none of the `later` fills replaces.
-fn keep(edit kept: Kept, library: Library, name: Text, bar: Bar, later: [Text]) {
+fn hear(edit heard: Heard, library: Library, name: Text, bar: Bar, later: [Text]) {
   claim every other: Text, time: Fraction {
-    kept.has((other, time))
-      == ((old kept).has((other, time))
+    heard.has((other, time))
+      == ((old heard).has((other, time))
         or (other == name and is_left(library, bar.instants, later, time)))
   }
 
   for instant in bar.instants {
-    if library.leaves(later, instant.time) { kept.add((name, instant.time)) }
+    if library.leaves(later, instant.time) { heard.add((name, instant.time)) }
   }
 }
 
-fn keep_cue(edit kept: Kept, library: Library, cue: Cue) {
+fn hear_cue(edit heard: Heard, library: Library, cue: Cue) {
   claim every name: Text, time: Fraction {
-    kept.has((name, time)) == ((old kept).has((name, time)) or plays(library, cue, name, time))
+    heard.has((name, time)) == ((old heard).has((name, time)) or plays(library, cue, name, time))
   }
 
   bars = library.patterns[cue.pattern]
-  keep(edit kept, library, cue.pattern, bars[bars.size - 1], cue.fills)
+  hear(edit heard, library, cue.pattern, bars[bars.size - 1], cue.fills)
   for at, fill in cue.fills {
     invariant every name: Text, time: Fraction {
-      kept.has((name, time))
-        == ((old kept).has((name, time))
+      heard.has((name, time))
+        == ((old heard).has((name, time))
           or plays_pattern(library, cue, name, time)
           or any done in 0..at { plays_fill(library, cue, done, name, time) })
     }
 
-    keep(edit kept, library, fill, library.fills[fill].bar, cue.fills[at + 1..])
+    hear(edit heard, library, fill, library.fills[fill].bar, cue.fills[at + 1..])
   }
 }
 
-fn find_kept(library: Library, cues: [Cue]) -> Kept {
+fn find_heard(library: Library, cues: [Cue]) -> Heard {
   claim every name: Text, time: Fraction {
     result.has((name, time)) == any cue in cues { plays(library, cue, name, time) }
   }
 
-  var kept = Set<(Text, Fraction)>()
-  for cue in cues { keep_cue(edit kept, library, cue) }
-  kept
+  var heard = Set<(Text, Fraction)>()
+  for cue in cues { hear_cue(edit heard, library, cue) }
+  heard
 }
 
-fn draw_pattern(page: Page, kit: Kit, kept: Kept, name: Text, bars: [Bar]) -> Chart {
+fn draw_pattern(page: Page, kit: Kit, heard: Heard, name: Text, bars: [Bar]) -> Chart {
   claim result.is_playable == every index, bar in bars {
     every instant in bar.instants {
-      if index + 1 < bars.size or kept.has((name, instant.time)) {
+      if index + 1 < bars.size or heard.has((name, instant.time)) {
         any chosen: List<Limb> { limbs.can_play(kit, instant.hits, chosen) }
       }
     }
@@ -109,7 +109,7 @@ fn draw_pattern(page: Page, kit: Kit, kept: Kept, name: Text, bars: [Bar]) -> Ch
   for index, bar in bars {
     is_last = index == bars.size - 1
     drawing =
-      page.draw_bar(kit, fraction.whole_bar, bar, time => not is_last or kept.has((name, time)))
+      page.draw_bar(kit, fraction.whole_bar, bar, time => not is_last or heard.has((name, time)))
     text.add(drawing.text)
     if not is_last { text.add("then\n") }
     if not drawing.is_playable { is_playable = false }
@@ -126,20 +126,20 @@ fn fill_title(name: Str, span: Span) -> Text {
 fn draw(kit: Kit, score: Score) -> Chart {
   library = score.library
   used = Uses(score)
-  kept = find_kept(library, score.cues)
+  heard = find_heard(library, score.cues)
   pattern_bars = used.patterns.keys().flat_map(name => library.patterns[name])
   page = Page(kit, pattern_bars + used.fills.keys().map(name => library.fills[name].bar))
 
   var blocks = "", flagged = List<Text>()
   for name, use in used.patterns {
-    drawing = draw_pattern(page, kit, kept, name, library.patterns[name])
+    drawing = draw_pattern(page, kit, heard, name, library.patterns[name])
     if not drawing.is_playable { flagged.push(name) }
     blocks.add("\n{charts.heading("pattern {name}", use)}{drawing.text}")
   }
 
   for name, use in used.fills {
     fill = library.fills[name]
-    drawing = page.draw_bar(kit, fill.span, fill.bar, time => kept.has((name, time)))
+    drawing = page.draw_bar(kit, fill.span, fill.bar, time => heard.has((name, time)))
     if not drawing.is_playable { flagged.push(name) }
     blocks.add("\n{charts.heading(fill_title(name, fill.span), use)}{drawing.text}")
   }
