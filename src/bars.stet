@@ -97,31 +97,50 @@ pub proof fn equal_hits_make_equal_bars(a: Bar, b: Bar) {
   same_members_sorted(a.instants, b.instants, (x, y) => x.time.is_before(y.time))
 }
 
-// What's played in place of one span of a bar.
-pub type Fill { pub readonly span: Span, pub readonly bar: Bar }
+pub spec fn Bar.has(self, hit: Hit) -> Bool {
+  any instant in @instants { instant.hits.has(hit) }
+}
+
+// What's played in place of one span of a bar. The instruments in `kept` go on as they were.
+pub type Fill { pub readonly span: Span, pub readonly bar: Bar, pub readonly kept: Set<Text> }
   claim @bar.is_inside(@span)
+  claim every instant in @bar.instants {
+    every hit in instant.hits { not @kept.has(hit.instrument) }
+  }
 
 pub spec fn Bar.is_inside(self, span: Span) -> Bool {
   every instant in @instants { span.has(instant.time) }
 }
 
-pub fn Fill.new(span: Span, bar: Bar) -> Fill {
+pub fn Fill.new(span: Span, bar: Bar, take kept: Set<Text>) -> Fill {
   proved require bar.is_inside(span)
+  require bar.instants.all(instant => instant.hits.all(hit => not kept.has(hit.instrument)))
 
-  Fill { span, bar }
+  Fill { span, bar, kept }
+}
+
+pub fn Fill.replaces(self, hit: Hit) -> Bool {
+  claim result == (@span.has(hit.time) and not @kept.has(hit.instrument))
+
+  @span.has(hit.time) and not @kept.has(hit.instrument)
 }
 
 pub fn Bar.with_fill(self, fill: Fill) -> Bar {
-  // Inside the span there's the fill and nothing else. Outside it, nothing is added or lost.
-  claim every instant: Instant {
-    result.instants.has(instant)
-      == if fill.span.has(instant.time) {
-        fill.bar.instants.has(instant)
-      } else {
-        @instants.has(instant)
-      }
+  // There's the fill, what it doesn't replace, and nothing else.
+  claim every hit: Hit {
+    result.has(hit) == (fill.bar.has(hit) or (@has(hit) and not fill.replaces(hit)))
   }
 
+  // No hit outside the span, or of a kept instrument, is added, lost, moved or given another mark.
+  claim every hit: Hit {
+    if not fill.span.has(hit.time) or fill.kept.has(hit.instrument) { result.has(hit) == @has(hit) }
+  }
+
+  if not fill.kept.is_empty() {
+    return Bar(@hits().filter(hit => not fill.replaces(hit)) + fill.bar.hits())
+  }
+
+  // Whole instants come and go, so nothing has to be lined up again.
   earlier = @instants.filter(instant => instant.time.is_before(fill.span.start))
   later = @instants.filter(instant => not instant.time.is_before(fill.span.end))
   proof fill_fits_between(earlier, fill, later)

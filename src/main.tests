@@ -241,3 +241,178 @@ test "every command refuses a label in a group, and then in a fill" with scenari
       == refusal("song.drums:8: then can only come inside a pattern, with no blank line above it")
   })
 }
+
+test "a fill keeps an instrument going under any groove" with scenarios {
+  with_tool(() => {
+    song = """
+      pattern a
+      hihat |xxxx|
+      kick |x.Xx|
+
+      pattern b
+      hihat |xx|
+      kick |xxx|
+
+      fill roll from 1/2 keep kick gong
+      tom |xxx|
+
+      play a+roll b+roll
+      """
+    expect run_command("hits -", input: song) == CommandResult {
+      stdout: """
+        1 0 hihat x
+        1 0 kick x
+        1 1/4 hihat x
+        1 1/2 kick X
+        1 1/2 tom x
+        1 2/3 tom x
+        1 3/4 kick x
+        1 5/6 tom x
+        2 0 hihat x
+        2 0 kick x
+        2 1/3 kick x
+        2 1/2 tom x
+        2 2/3 kick x
+        2 2/3 tom x
+        2 5/6 tom x
+
+        """,
+    }
+  })
+}
+
+test "a fill can keep an earlier fill's hits, but can't bring back what that one removed"
+    with scenarios {
+  with_tool(() => {
+    song = """
+      pattern a
+      snare |.x.x|
+      kick |xxxx|
+      pedal |.x.x|
+
+      fill one from 1/2 keep pedal
+      tom |xx|
+      snare |.X|
+
+      fill keep from 1/4 to 7/8 keep kick tom
+
+      play a+one+keep a+keep+one
+      """
+    expect run_command("hits -", input: song) == CommandResult {
+      stdout: """
+        1 0 kick x
+        1 1/4 kick x
+        1 1/2 tom x
+        1 3/4 tom x
+        2 0 kick x
+        2 1/4 kick x
+        2 1/2 tom x
+        2 3/4 snare X
+        2 3/4 tom x
+
+        """,
+    }
+  })
+}
+
+const rock_kit =
+  "crash: RH LH\nride: RH\nhihat: RH LH\ntom: RH LH\nsnare: LH RH\nkick: RF\npedal: LF\n"
+
+test "the plain chart folds a kept row with one that was copied" with scenarios {
+  with_tool(() => {
+    scenarios.write_file("rock.kit", rock_kit)
+    song = """
+      pattern a
+      hihat |xxxx|
+      kick |x.xx|
+
+      fill roll from 1/2 keep kick
+      tom |xxxx|
+
+      fill copied from 1/2
+      tom |xxxx|
+      kick |xx|
+
+      play a a+roll a a+copied
+      """
+    expect run_command("chart - --kit rock.kit", input: song) == CommandResult {
+      stdout: """
+        # 4 bars, 2 different
+        play (A B) x2
+
+        pattern A  # 2 times, first at bar 1
+          hihat |x           x           x           x           |  # right hand
+          kick  |x           .           x           x           |  # right foot
+
+        pattern B  # 2 times, first at bar 2
+          hihat |x           x           .           .           |  # right hand
+          tom   |.     .     .     .     x     x     x     x     |  # right hand
+          kick  |x           .           x           x           |  # right foot
+
+        """,
+    }
+  })
+}
+
+test "a named chart lists what a fill keeps, and leaves those rows in their patterns"
+    with scenarios {
+  with_tool(() => {
+    scenarios.write_file("rock.kit", rock_kit)
+    song = """
+      pattern verse
+      hihat |xxxxxxxx|
+      snare |.x.x|
+      kick |x...xx..|
+
+      pattern chorus
+      ride |xxxx|
+      kick |xxxx|
+      pedal |.x.x|
+
+      fill roll from 2/4 to 1   keep  pedal kick  # feet go on
+      tom |xxxx|
+
+      fill stop from 1/4 to 3/4 keep kick
+
+      play Verse: verse x3 verse+roll
+      play Chorus: chorus+stop chorus+roll
+      """
+    expect run_command("chart - --kit rock.kit --named", input: song) == CommandResult {
+      stdout: """
+        # 6 bars
+        play Verse: verse x3 verse+roll  # bars 1-4
+        play Chorus: chorus+stop chorus+roll  # bars 5-6
+
+        pattern verse  # 4 times, first at bar 1
+          hihat |x     x     x     x     x     x     x     x     |  # right hand
+          snare |.           x           .           x           |  # left hand
+          kick  |x     .     .     .     x     x     .     .     |  # right foot
+
+        pattern chorus  # 2 times, first at bar 5
+          ride  |x           x           x           x           |  # right hand
+          kick  |x           x           x           x           |  # right foot
+          pedal |.           x           .           x           |  # left foot
+
+        fill roll from 1/2 keep pedal kick  # 2 times, first at bar 4
+          tom   |x           x           x           x           |  # right hand
+
+        fill stop from 1/4 to 3/4 keep kick  # bar 5
+
+        """,
+    }
+  })
+}
+
+test "a wrong keep is refused with its heading's line" with scenarios {
+  with_tool(() => {
+    (rest, message) = each(
+      ("\ntom |xx|", "there's no instrument after keep"),
+      (" kick pedal kick\ntom |xx|", "kick is listed twice"),
+      (" kick\ntom |xx|\nkick |..|", "kick can't be kept, since it has a row in this fill"),
+    )
+
+    song = "pattern a\nkick |xxxx|\n\nfill roll from 1/2 keep{rest}\n\nplay a+roll\n"
+    scenarios.write_file("song.drums", song)
+    expect run_command("hits song.drums") == refusal("song.drums:4: {message}")
+  })
+}

@@ -1,7 +1,7 @@
 // Writes the named chart, which keeps the song's own play lines, patterns and fills.
-import ./bars { Bar, Instant }
+import ./bars { Bar, Fill, Instant }
 import ./charts { Chart, Page, Use }
-import ./fraction { Fraction, Span }
+import ./fraction { Fraction }
 import ./kits { Kit, Limb }
 import ./limbs
 import ./play
@@ -25,13 +25,15 @@ fn Uses.new(score: Score) -> Uses {
   found
 }
 
-// The moments that a fill could replace, and that are played at least once. Each is a time in a
-// fill or in a pattern's last bar, after that one's name.
+// The moments that a fill could replace, and that are played with all their hits at least once.
+// Each is a time in a fill or in a pattern's last bar, after that one's name.
 type Heard = Set<(Text, Fraction)>
 
-// There's a moment at `time`, which none of the `later` fills replaces.
+// There's a moment at `time`, and none of the `later` fills replaces any of its hits.
 spec fn is_left(library: Library, instants: [Instant], later: [Text], time: Fraction) -> Bool {
-  (any instant in instants { instant.time == time }) and not library.replaces(later, time)
+  any instant in instants {
+    instant.time == time and every hit in instant.hits { not library.replaces(later, hit) }
+  }
 }
 
 // The cue plays what's written at `time` in this pattern's last bar.
@@ -54,7 +56,7 @@ spec fn plays(library: Library, cue: Cue, name: Text, time: Fraction) -> Bool {
     or any at in 0..cue.fills.size { plays_fill(library, cue, at, name, time) }
 }
 
-// Adds the moments of `bar` that none of the `later` fills replaces.
+// Adds the moments of `bar` that the `later` fills leave whole.
 fn hear(edit heard: Heard, library: Library, name: Text, bar: Bar, later: [Text]) {
   claim every other: Text, time: Fraction {
     heard.has((other, time))
@@ -63,7 +65,7 @@ fn hear(edit heard: Heard, library: Library, name: Text, bar: Bar, later: [Text]
   }
 
   for instant in bar.instants {
-    if library.leaves(later, instant.time) { heard.add((name, instant.time)) }
+    if library.leaves(later, instant.hits) { heard.add((name, instant.time)) }
   }
 }
 
@@ -118,9 +120,10 @@ fn draw_pattern(page: Page, kit: Kit, heard: Heard, name: Text, bars: [Bar]) -> 
   Chart { text, is_playable }
 }
 
-fn fill_title(name: Str, span: Span) -> Text {
-  to = if span.end == fraction.whole_bar.end { "" } else { " to {span.end}" }
-  "fill {name} from {span.start}{to}"
+fn fill_title(name: Str, fill: Fill) -> Text {
+  to = if fill.span.end == fraction.whole_bar.end { "" } else { " to {fill.span.end}" }
+  keep = if fill.kept.is_empty() { "" } else { " keep {fill.kept.keys().join(" ")}" }
+  "fill {name} from {fill.span.start}{to}{keep}"
 }
 
 fn draw(kit: Kit, score: Score) -> Chart {
@@ -141,7 +144,7 @@ fn draw(kit: Kit, score: Score) -> Chart {
     fill = library.fills[name]
     drawing = page.draw_bar(kit, fill.span, fill.bar, time => heard.has((name, time)))
     if not drawing.is_playable { flagged.push(name) }
-    blocks.add("\n{charts.heading(fill_title(name, fill.span), use)}{drawing.text}")
+    blocks.add("\n{charts.heading(fill_title(name, fill), use)}{drawing.text}")
   }
 
   summary = "# {score.order.size.with_noun("bar", "bars")}\n{charts.list_flagged(flagged)}"

@@ -1,7 +1,7 @@
 // Reads a song's text, and works out which bars are played.
-import ./bars { Bar, Fill, Instant }
+import ./bars { Bar, Fill, Hit }
 import ./form
-import ./fraction { Fraction, Span }
+import ./fraction { Span }
 import ./play
 import ./rows
 import ./source { Line }
@@ -65,18 +65,32 @@ fn Sheet.new(lines: [Line]) -> Sheet {
   sheet
 }
 
-// Reads `roll from 1/2 to 3/4`. Without `to`, the fill lasts until the end of the bar.
-fn read_fill_heading(line: Line) -> (Str, Span) {
-  (name, from, to) = match line.text.words().list() {
-    [name, "from", from] => (name, from, "1")
-    [name, "from", from, "to", to] => (name, from, to)
+// Reads the instruments after `keep`.
+fn read_kept(line: Line, words: [Str]) -> Set<Text> {
+  if words.is_empty() { fail line.mistake("there's no instrument after keep") }
+  var kept = Set<Text>()
+  for word in words {
+    if not kept.add(line.read_name(word)) { fail line.mistake("{word} is listed twice") }
+  }
+
+  kept
+}
+
+// Reads `roll from 1/2 to 3/4 keep kick`. Without `to`, the fill lasts until the end of the bar.
+fn read_fill_heading(line: Line) -> (Str, Span, Set<Text>) {
+  words = line.text.words().list()
+  (name, from, to, kept) = match words {
+    [name, "from", from] => (name, from, "1", Set<Text>())
+    [name, "from", from, "to", to] => (name, from, to, Set<Text>())
+    [name, "from", from, "keep", ..] => (name, from, "1", read_kept(line, words[4..]))
+    [name, "from", from, "to", to, "keep", ..] => (name, from, to, read_kept(line, words[6..]))
     else => fail line.mistake("expected a heading such as fill roll from 1/2 to 3/4")
   }
 
   start = line.read_time(from)
   end = line.read_time(to)
   if not start.is_before(end) { fail line.mistake("a fill has to start before it ends") }
-  (name, Span { start, end })
+  (name, Span { start, end }, kept)
 }
 
 // What a play line can name.
@@ -111,11 +125,18 @@ fn Library.add(edit self, block: Block) {
     }
     :more_of(line) => @patterns[line.text].append(rows.read_block(block.rows, fraction.whole_bar))
     :fill(line) => {
-      (word, span) = read_fill_heading(line)
+      (word, span, kept) = read_fill_heading(line)
       name = @new_name(line, word)
       filled = rows.read_block(block.rows, span)
       [bar] = filled else fail line.mistake("a fill's rows can only have one pair of bar lines")
-      @fills[name] = Fill(span, bar)
+      for row in block.rows {
+        instrument = rows.instrument_of(row)
+        if kept.has(instrument) {
+          fail line.mistake("{instrument} can't be kept, since it has a row in this fill")
+        }
+      }
+
+      @fills[name] = Fill(span, bar, kept)
     }
   }
 }
@@ -134,24 +155,25 @@ fn Library.read_cue(self, line: Line, word: Str) -> Cue {
   Cue { pattern, fills }
 }
 
-// One of these fills replaces what's at `time`.
-pub spec fn Library.replaces(self, fills: [Text], time: Fraction) -> Bool {
-  any name in fills { @fills.get(name) is some(fill) and fill.span.has(time) }
+// One of these fills replaces the hit.
+pub spec fn Library.replaces(self, fills: [Text], hit: Hit) -> Bool {
+  any name in fills { @fills.get(name) is some(fill) and fill.replaces(hit) }
 }
 
-// Whether none of these fills replaces what's at `time`.
-pub fn Library.leaves(self, fills: [Text], time: Fraction) -> Bool {
-  claim result == not @replaces(fills, time)
+// Whether none of these fills replaces any of the hits.
+pub fn Library.leaves(self, fills: [Text], hits: [Hit]) -> Bool {
+  claim result == every hit in hits { not @replaces(fills, hit) }
 
-  fills.all(name => not @fills[name].span.has(time))
+  fills.all(name => {
+    fill = @fills[name]
+    hits.all(hit => not fill.replaces(hit))
+  })
 }
 
-// The instant is written in `bar` or in one of the fills, and no fill that comes later replaces it.
-spec fn Library.is_left(self, bar: Bar, fills: [Text], instant: Instant) -> Bool {
-  (bar.instants.has(instant) and not @replaces(fills, instant.time)) or any at, name in fills {
-    @fills.get(name) is some(fill)
-      and fill.bar.instants.has(instant)
-      and not @replaces(fills[at + 1..], instant.time)
+// The hit is written in `bar` or in one of the fills, and no fill that comes later replaces it.
+spec fn Library.is_left(self, bar: Bar, fills: [Text], hit: Hit) -> Bool {
+  (bar.has(hit) and not @replaces(fills, hit)) or any at, name in fills {
+    @fills.get(name) is some(fill) and fill.bar.has(hit) and not @replaces(fills[at + 1..], hit)
   }
 }
 
@@ -163,9 +185,7 @@ fn Library.bars_of(self, cue: Cue) -> List<Bar> {
     if index + 1 < result.size {
       bar == written[index]
     } else {
-      every instant: Instant {
-        bar.instants.has(instant) == @is_left(written[index], cue.fills, instant)
-      }
+      every hit: Hit { bar.has(hit) == @is_left(written[index], cue.fills, hit) }
     }
   }
 
@@ -174,8 +194,8 @@ fn Library.bars_of(self, cue: Cue) -> List<Bar> {
   for at, name in cue.fills {
     invariant bars.size == written.size and every index in 0..last { bars[index] == written[index] }
     invariant if last >= 0 {
-      every instant: Instant {
-        bars[last].instants.has(instant) == @is_left(written[last], cue.fills[..at], instant)
+      every hit: Hit {
+        bars[last].has(hit) == @is_left(written[last], cue.fills[..at], hit)
       }
     }
 

@@ -54,6 +54,36 @@ test "a fill goes on the last bar, and a later fill wins" {
   expect read(with_fills + "long+stop+roll") == read(with_fills + "long+roll")
 }
 
+test "a fill leaves the hits of an instrument that it keeps, with their times and marks" {
+  song = "pattern a\nhh |xxxx|\nbd |x@0 X@5/11 o@2/3|\nfill f from 1/4 to 3/4 keep bd gong\n"
+  expect read(song + "sn |.x|\nplay a+f") == read("hh |x..x|\nbd |x@0 X@5/11 o@2/3|\nsn |.x|")
+  expect read(song + "play a+f") == read("hh |x..x|\nbd |x@0 X@5/11 o@2/3|")
+}
+
+test "keep can still be a name, and any name can be kept" {
+  song = "pattern a\nkeep |xx|\nto |xx|\nx2 |xx|\nsn |xx|\nfill keep from 0 keep to keep x2\n"
+  expect read(song + "play keep: a+keep") == read("keep |xx|\nto |xx|\nx2 |xx|")
+}
+
+table WrongKeep | text: Str                    | message: Str {
+  nothing       | "keep"                       | "there's no instrument after keep"
+  after_to      | "to 1 keep # bd"             | "there's no instrument after keep"
+  twice         | "keep bd hh bd"              | "bd is listed twice"
+  has_row       | "keep hh bd\nsn |x|\nbd |x|" | "bd can't be kept, since it has a row in this fill"
+  has_rests     | "keep bd\nbd |..|"           | "bd can't be kept, since it has a row in this fill"
+  comma         | "keep bd, hh"                | "'bd,' isn't a name: use one word of letters, digits, - and _"
+  not_last      | "keep bd to 3/4"             | "'3/4' isn't a name: use one word of letters, digits, - and _"
+  no_keyword    | "bd"                         | "expected a heading such as fill roll from 1/2 to 3/4"
+}
+
+test "a wrong keep is refused on its heading's line, even if the fill isn't played" {
+  wrong = each(WrongKeep.all)
+  expect read("pattern a\nfill f from 1/2 {wrong.text}\nplay {each("a", "a+f")}") fails Mistake {
+    line: 2,
+    message: wrong.message,
+  }
+}
+
 fn with_timed_fill(hits: Str) -> Song {
   read("pattern p\nfill f from 1/4 to 1/2\nsn |{hits}|\nplay p+f")
 }
