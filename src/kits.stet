@@ -1,5 +1,5 @@
 // A kit description: which limbs can reach each instrument.
-import ./rows
+import ./songs
 import ./source { Line }
 
 // A kit names a limb by its code, and a chart by its title or its letter.
@@ -41,11 +41,12 @@ pub fn read(input: [u8]) -> Kit {
   Kit { reach }
 }
 
-// Refuses a song's first row whose instrument isn't in the kit. It's likelier to be a slip in
-// typing than an impossible moment.
+// Refuses a song's first row or heading with an instrument that isn't in the kit. It's likelier to
+// be a slip in typing than an impossible moment.
 pub fn Kit.check_instruments(self, song: [u8]) {
-  for line in source.lines(song).filter(rows.is_row) {
-    instrument = rows.instrument_of(line)
-    if not @reach.has(instrument) { fail line.mistake("{instrument} isn't in the kit") }
+  for line in source.lines(song) {
+    for instrument in songs.instruments_on(line) {
+      if not @reach.has(instrument) { fail line.mistake("{instrument} isn't in the kit") }
+    }
   }
 }

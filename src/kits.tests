@@ -19,3 +19,15 @@ test "a wrong kit is refused with its line" {
   wrong = each(Wrong.all)
   expect read("snare: LH\n{wrong.text}") fails Mistake { line: 2, message: wrong.message }
 }
+
+test "the first instrument that the kit lacks is refused, whether it's kept or has a row" {
+  kit = read("kick: RF\nfill: RH")
+  expect kit.check_instruments("fill f from 0 to 1/2 keep kick gong bell\ntom |x|") fails Mistake {
+    line: 1,
+    message: "gong isn't in the kit",
+  }
+
+  expect kit.check_instruments(
+    "pattern keep\nfill |x|\ntom |x|\nfill f from 0 keep gong"
+  ) fails Mistake { line: 3, message: "tom isn't in the kit" }
+}

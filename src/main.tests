@@ -416,3 +416,26 @@ test "a wrong keep is refused with its heading's line" with scenarios {
     expect run_command("hits song.drums") == refusal("song.drums:4: {message}")
   })
 }
+
+test "a chart refuses a kept instrument that isn't in the kit, and hits doesn't" with scenarios {
+  with_tool(() => {
+    scenarios.write_file(
+      "song.drums",
+      """
+        pattern a
+        kick |xxxx|
+
+        fill used from 1/2 keep kick
+        tom |xx|
+
+        fill spare from 1/2 keep kik
+        tom |xx|
+
+        play a+used
+        """,
+    )
+    expect run_command("chart song.drums --kit kit{each("", " --named")}")
+      == refusal("song.drums:7: kik isn't in the kit")
+    expect run_command("hits song.drums").exit_code == 0
+  })
+}

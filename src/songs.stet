@@ -32,6 +32,11 @@ type Heading = unnamed | pattern(Line) | more_of(Line) | fill(Line)
 // A song's lines, sorted by what they're for.
 type Sheet { blocks: List<Block> = [], play_lines: List<Line> = [] }
 
+fn cut_keyword(line: Line) -> (Str, Line) {
+  keyword = line.text.words().first() else ""
+  (keyword, Line { number: line.number, text: line.text.trim_prefix(keyword).trim() })
+}
+
 fn Sheet.new(lines: [Line]) -> Sheet {
   var sheet = Sheet {}, in_block = false
   for line in lines {
@@ -50,8 +55,7 @@ fn Sheet.new(lines: [Line]) -> Sheet {
       continue
     }
 
-    keyword = line.text.words().first() else ""
-    rest = Line { number: line.number, text: line.text.trim_prefix(keyword).trim() }
+    (keyword, rest) = cut_keyword(line)
     in_block = keyword is "pattern" | "fill"
     match keyword {
       "" => {}
@@ -91,6 +95,13 @@ fn read_fill_heading(line: Line) -> (Str, Span, Set<Text>) {
   end = line.read_time(to)
   if not start.is_before(end) { fail line.mistake("a fill has to start before it ends") }
   (name, Span { start, end }, kept)
+}
+
+// A row's instrument, or those that a fill's heading keeps.
+pub fn instruments_on(line: Line) -> List<Text> {
+  if rows.is_row(line) { return [rows.instrument_of(line)] }
+  (keyword, rest) = cut_keyword(line)
+  if keyword == "fill" { read_fill_heading(rest).2.keys() } else { [] }
 }
 
 // What a play line can name.
