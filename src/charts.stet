@@ -1,6 +1,6 @@
 // Writes the chart. A chart is itself a song, and all that it adds is in comments.
 import unicode
-import ./bars { Bar, Hit, Instant }
+import ./bars { Bar, Hit }
 import ./form
 import ./fraction { Fraction, Span }
 import ./grid { Cell, Grid }
@@ -110,42 +110,57 @@ fn Page.draw_row(self, span: Span, columns: Grid, row: Row) -> Text {
   }
 }
 
-fn explain_impossible(kit: Kit, instant: Instant) -> Text {
-  needs = instant.hits.map(hit => {
+pub fn explain_impossible(kit: Kit, hits: [Hit]) -> Text {
+  needs = hits.map(hit => {
     able = kit.reach[hit.instrument].map(limb => "{limb.code}").join(" ")
     "{hit.instrument} ({able})"
   })
 
-  "  # impossible at {instant.time}: {needs.join(", ")}\n"
+  "impossible at {hits[0].time}: {needs.join(", ")}"
 }
 
-// Draws one span of a bar, and flags the impossible moments whose times are played.
+// What to draw at a moment, given what's played with it from other blocks. `clashes` has a comment
+// for each impossible mix of hits that's flagged here.
+pub data Advice { clashes: Text }
+
+pub spec fn has_no_clash(advice: Map<Fraction, Advice>, time: Fraction) -> Bool {
+  advice.get(time) is not some(given) or given.clashes.is_empty()
+}
+
+// Draws one span of a bar. It flags the impossible moments that are played whole, and those that
+// the advice has a clash for.
 pub fn Page.draw_bar(
   self,
   kit: Kit,
   span: Span,
   bar: Bar,
+  advice: Map<Fraction, Advice>,
   is_played: fn(Fraction) -> Bool,
 ) -> Chart {
   claim result.is_playable == every instant in bar.instants {
-    if is_played(instant.time) {
-      any chosen: List<Limb> { limbs.can_play(kit, instant.hits, chosen) }
-    }
+    has_no_clash(advice, instant.time)
+      and if is_played(instant.time) {
+        any chosen: List<Limb> { limbs.can_play(kit, instant.hits, chosen) }
+      }
   }
 
   stickings = limbs.assign(kit, bar)
+  var flags = List<Cell>(), comments = ""
+  for index, instant in bar.instants {
+    if stickings[index] is none and is_played(instant.time) {
+      flags.push(Cell { time: instant.time, text: "!" })
+      comments.add("  # {explain_impossible(kit, instant.hits)}\n")
+    } else if advice.get(instant.time) is some(given) and not given.clashes.is_empty() {
+      flags.push(Cell { time: instant.time, text: "!" })
+      comments.add(given.clashes)
+    }
+  }
+
   rows = @rows(bar, stickings)
   columns = Grid(span, rows.flat_map(row => grid.cells(span, row.hits)))
   var text = rows.map(row => @draw_row(span, columns, row)).join("")
-  var impossible = List<Instant>()
-  for index, instant in bar.instants {
-    if stickings[index] is none and is_played(instant.time) { impossible.push(instant) }
-  }
-
-  if impossible.is_empty() { return Chart { text, is_playable: true } }
-  text.add(@underline(columns, impossible.map(instant => Cell { time: instant.time, text: "!" })))
-  for instant in impossible { text.add(explain_impossible(kit, instant)) }
-  Chart { text, is_playable: false }
+  if not flags.is_empty() { text.add(@underline(columns, flags)) }
+  Chart { text: text + comments, is_playable: flags.is_empty() }
 }
 
 fn draw(kit: Kit, song: Song) -> Chart {
@@ -158,7 +173,7 @@ fn draw(kit: Kit, song: Song) -> Chart {
     invariant flagged.is_empty()
       == every done in song.bars[..number] { limbs.can_play_bar(kit, done) }
 
-    drawing = page.draw_bar(kit, fraction.whole_bar, song.bars[number], _ => true)
+    drawing = page.draw_bar(kit, fraction.whole_bar, song.bars[number], Map(), _ => true)
     if not drawing.is_playable { flagged.push(names[number]) }
     patterns.add("\n{heading("pattern {names[number]}", use)}{drawing.text}")
   }

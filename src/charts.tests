@@ -75,12 +75,13 @@ test "an impossible moment that isn't played has no limbs, and isn't flagged" {
       b |.               x               x               |
 
     """
-  expect page.draw_bar(kit, fraction.whole_bar, bars[0], time => time == Fraction(0, 1))
+  expect page.draw_bar(kit, fraction.whole_bar, bars[0], Map(), time => time == Fraction(0, 1))
     == Chart { text: rows, is_playable: true }
-  expect page.draw_bar(kit, fraction.whole_bar, bars[0], time => time != Fraction(2, 3)) == Chart {
-    text: "{rows}  #                  !\n  # impossible at 1/3: a (RH), b (RH)\n",
-    is_playable: false,
-  }
+  expect page.draw_bar(kit, fraction.whole_bar, bars[0], Map(), time => time != Fraction(2, 3))
+    == Chart {
+      text: "{rows}  #                  !\n  # impossible at 1/3: a (RH), b (RH)\n",
+      is_playable: false,
+    }
 }
 
 test "rows line up after a name in wide characters" {

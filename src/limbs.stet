@@ -67,6 +67,12 @@ fn search(kit: Kit, hits: [Hit], recent: Recent, chosen: [Limb]) -> Sticking {
   none
 }
 
+pub fn is_possible(kit: Kit, hits: [Hit]) -> Bool {
+  claim result == any limbs: List<Limb> { can_play(kit, hits, limbs) }
+
+  search(kit, hits, Map(), []) is not none
+}
+
 // Returns a sticking for each of the bar's instants.
 pub fn assign(kit: Kit, bar: Bar) -> List<Sticking> {
   claim result.size == bar.instants.size

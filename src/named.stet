@@ -1,9 +1,10 @@
 // Writes the named chart, which keeps the song's own play lines, patterns and fills.
 import ./bars { Bar, Fill, Instant }
-import ./charts { Chart, Page, Use }
+import ./charts { Advice, Chart, Page, Use }
 import ./fraction { Fraction }
 import ./kits { Kit, Limb }
 import ./limbs
+import ./mixes
 import ./play
 import ./songs { Cue, Library, Score }
 
@@ -98,20 +99,33 @@ fn find_heard(library: Library, cues: [Cue]) -> Heard {
   heard
 }
 
-fn draw_pattern(page: Page, kit: Kit, heard: Heard, name: Text, bars: [Bar]) -> Chart {
+// The advice is for the last bar.
+fn draw_pattern(
+  page: Page,
+  kit: Kit,
+  heard: Heard,
+  advice: Map<Fraction, Advice>,
+  name: Text,
+  bars: [Bar],
+) -> Chart {
   claim result.is_playable == every index, bar in bars {
     every instant in bar.instants {
-      if index + 1 < bars.size or heard.has((name, instant.time)) {
-        any chosen: List<Limb> { limbs.can_play(kit, instant.hits, chosen) }
-      }
+      (index + 1 < bars.size or charts.has_no_clash(advice, instant.time))
+        and if index + 1 < bars.size or heard.has((name, instant.time)) {
+          any chosen: List<Limb> { limbs.can_play(kit, instant.hits, chosen) }
+        }
     }
   }
 
   var text = "", is_playable = true
   for index, bar in bars {
     is_last = index == bars.size - 1
-    drawing =
-      page.draw_bar(kit, fraction.whole_bar, bar, time => not is_last or heard.has((name, time)))
+    drawing = if is_last {
+      page.draw_bar(kit, fraction.whole_bar, bar, advice, time => heard.has((name, time)))
+    } else {
+      page.draw_bar(kit, fraction.whole_bar, bar, Map(), _ => true)
+    }
+
     text.add(drawing.text)
     if not is_last { text.add("then\n") }
     if not drawing.is_playable { is_playable = false }
@@ -130,19 +144,22 @@ fn draw(kit: Kit, score: Score) -> Chart {
   library = score.library
   used = Uses(score)
   heard = find_heard(library, score.cues)
+  plan = mixes.plan(kit, library, score.cues)
   pattern_bars = used.patterns.keys().flat_map(name => library.patterns[name])
   page = Page(kit, pattern_bars + used.fills.keys().map(name => library.fills[name].bar))
 
   var blocks = "", flagged = List<Text>()
   for name, use in used.patterns {
-    drawing = draw_pattern(page, kit, heard, name, library.patterns[name])
+    advice = plan.get(name) else Map()
+    drawing = draw_pattern(page, kit, heard, advice, name, library.patterns[name])
     if not drawing.is_playable { flagged.push(name) }
     blocks.add("\n{charts.heading("pattern {name}", use)}{drawing.text}")
   }
 
   for name, use in used.fills {
     fill = library.fills[name]
-    drawing = page.draw_bar(kit, fill.span, fill.bar, time => heard.has((name, time)))
+    advice = plan.get(name) else Map()
+    drawing = page.draw_bar(kit, fill.span, fill.bar, advice, time => heard.has((name, time)))
     if not drawing.is_playable { flagged.push(name) }
     blocks.add("\n{charts.heading(fill_title(name, fill), use)}{drawing.text}")
   }

@@ -271,3 +271,57 @@ test "a named chart of an awkward song charts as itself" {
   chart = chart_of(song)
   expect chart_of(chart.text) == chart
 }
+
+// Fills from 1/2 that keep some or all of what needs three hands there.
+const keepers = """
+  pattern hats
+  hihat |xx|
+  pattern beat
+  hihat |xx|
+  snare |.x|
+  fill roll from 1/2 keep hihat snare
+  tom |xx|
+  fill crash from 1/2 keep hihat tom
+  crash |x|
+  fill after from 1/2 keep crash hihat snare tom
+  kick |.x|
+  fill two from 1/2 keep ride snare
+  fill three from 1/2 keep ride snare tom
+  fill stomp from 1/2 keep ride snare tom
+  kick |x|
+
+  """
+
+table Keeping   | order: Str               | flagged: Str {
+  fits          | "hats+roll beat"         | ""
+  only_together | "beat+roll"              | "roll"
+  under_one     | "hats+roll x9 beat+roll" | "roll"
+  three_blocks  | "hats+roll+crash"        | "crash"
+  thinned_later | "beat+roll+two"          | ""
+  no_hit_there  | "beat+roll+after"        | "roll"
+  not_restored  | "beat+middle+roll"       | ""
+  partly_kept   | "big+two"                | ""
+  wholly_kept   | "big+three"              | "big"
+  not_the_fill  | "big+stomp"              | "big"
+  fill_thinned  | "calm+smash+two"         | ""
+  fill_kept     | "calm+smash+three"       | "smash"
+}
+
+test "kept hits are flagged just when all that's played with them is impossible" {
+  keeping = each(Keeping.all)
+  expect flagged_in("{clashes}{keepers}play {keeping.order}") == keeping.flagged
+}
+
+test "a moment that's only impossible with kept hits says where it's played" {
+  expect chart_of("{keepers}play beat+roll beat+roll+after").text.contains("""
+      #      !
+      # impossible at 1/2: hihat (RH LH), snare (LH RH), tom (RH LH) in beat+roll, beat+roll+after
+
+    """)
+}
+
+test "a moment that's impossible by itself is explained once, whatever is kept with it" {
+  song = "pattern a\nkick |xx|\nfill f from 1/2 keep kick\nride |x|\ntom |x|\nsnare |x|\nplay a+f"
+  expect chart_of(song).text
+    .ends_with("!\n  # impossible at 1/2: ride (RH), snare (LH RH), tom (RH LH)\n")
+}
