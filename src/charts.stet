@@ -76,7 +76,7 @@ fn Page.underline(self, columns: Grid, cells: [Cell]) -> Text {
   "{@label("#")} {columns.draw(cells).trim_end()}\n"
 }
 
-// One instrument's part in a bar. A hit at an impossible moment has no stroke.
+// One instrument's part in a bar. A hit with no limb has no stroke.
 data Row { instrument: Text, hits: List<Hit> = [], strokes: List<Stroke> = [] }
 data Stroke { time: Fraction, limb: Limb }
 
@@ -95,13 +95,15 @@ fn Page.rows(self, bar: Bar, stickings: [Sticking]) -> List<Row> {
   rows.values().sorted_by(row => @ranks[row.instrument])
 }
 
-// Names the row's limb beside it, or if it has several, puts a letter under each hit.
-fn Page.draw_row(self, span: Span, columns: Grid, row: Row) -> Text {
+// Names the row's limb beside it, or if it has several, puts a letter under each hit. So does a row
+// with a hit in `gaps`, which is played with no limb and no flag, or it would seem to have the
+// limb.
+fn Page.draw_row(self, span: Span, columns: Grid, row: Row, gaps: Set<Fraction>) -> Text {
   steps = "{@label(row.instrument)}|{columns.draw(grid.cells(span, row.hits))}|"
   used = Limb.all.filter(limb => row.strokes.any(stroke => stroke.limb == limb))
   match used {
     [] => "{steps}\n"
-    [only] => "{steps}  # {only.title}\n"
+    [only] if not row.hits.any(hit => gaps.has(hit.time)) => "{steps}  # {only.title}\n"
     else => {
       key = used.map(limb => "{limb.letter} {limb.title}").join(", ")
       letters = row.strokes.map(stroke => Cell { time: stroke.time, text: stroke.limb.letter })
@@ -119,9 +121,13 @@ pub fn explain_impossible(kit: Kit, hits: [Hit]) -> Text {
   "impossible at {hits[0].time}: {needs.join(", ")}"
 }
 
-// What to draw at a moment, given what's played with it from other blocks. `clashes` has a comment
-// for each impossible mix of hits that's flagged here.
-pub data Advice { clashes: Text }
+// What to draw at a moment, given what's played with it from other blocks.
+pub data Advice {
+  sticking: Sticking,
+  is_heard: Bool,    // Some of its hits are played.
+  clashes: Text,     // A comment for each impossible mix of hits that's flagged here.
+  limb_notes: Text,  // If there's no sticking, a comment for each way that it's played.
+}
 
 pub spec fn has_no_clash(advice: Map<Fraction, Advice>, time: Fraction) -> Bool {
   advice.get(time) is not some(given) or given.clashes.is_empty()
@@ -144,21 +150,29 @@ pub fn Page.draw_bar(
       }
   }
 
-  stickings = limbs.assign(kit, bar)
-  var flags = List<Cell>(), comments = ""
+  var stickings = limbs.assign(kit, bar)
+  var flags = List<Cell>(), gaps = Set<Fraction>(), comments = ""
   for index, instant in bar.instants {
+    here = advice.get(instant.time)
     if stickings[index] is none and is_played(instant.time) {
       flags.push(Cell { time: instant.time, text: "!" })
       comments.add("  # {explain_impossible(kit, instant.hits)}\n")
-    } else if advice.get(instant.time) is some(given) and not given.clashes.is_empty() {
+    } else if here is some(given) and not given.clashes.is_empty() {
       flags.push(Cell { time: instant.time, text: "!" })
       comments.add(given.clashes)
+    } else if here is some(given) and given.is_heard and given.sticking is none {
+      gaps.add(instant.time)
+    }
+
+    if here is some(given) {
+      stickings[index] = given.sticking
+      comments.add(given.limb_notes)
     }
   }
 
   rows = @rows(bar, stickings)
   columns = Grid(span, rows.flat_map(row => grid.cells(span, row.hits)))
-  var text = rows.map(row => @draw_row(span, columns, row)).join("")
+  var text = rows.map(row => @draw_row(span, columns, row, gaps)).join("")
   if not flags.is_empty() { text.add(@underline(columns, flags)) }
   Chart { text: text + comments, is_playable: flags.is_empty() }
 }

@@ -1,5 +1,5 @@
 // Gives each hit a hand or a foot.
-import ./bars { Bar, Hit }
+import ./bars { Bar, Hit, Instant }
 import ./kits { Kit, Limb }
 
 // A limb for each of the hits at one time, or none if they can't be played together.
@@ -40,28 +40,34 @@ fn by_preference(able: [Limb], recent: Recent) -> List<Limb> {
   able.sorted_by(limb => recent.get(limb) else -1)
 }
 
-// Tries every way to go on from `chosen`, which has the limbs for the first hits. It runs out of
-// limbs after four hits, however many there are.
-fn search(kit: Kit, hits: [Hit], recent: Recent, chosen: [Limb]) -> Sticking {
+// Tries every way to go on from `chosen`, which has the limbs for the first hits, until one fits.
+// It runs out of limbs after four hits, however many there are.
+fn search(
+  kit: Kit,
+  hits: [Hit],
+  recent: Recent,
+  chosen: [Limb],
+  fits: fn([Limb]) -> Bool,
+) -> Sticking {
   proved require chosen.size <= hits.size and can_play(kit, hits[..chosen.size], chosen)
-  claim if result is some(limbs) { can_play(kit, hits, limbs) }
+  claim if result is some(limbs) { can_play(kit, hits, limbs) and fits(limbs) }
   claim if result is none {
     every limbs: List<Limb> {
-      not (can_play(kit, hits, limbs) and limbs.starts_with(chosen))
+      not (can_play(kit, hits, limbs) and limbs.starts_with(chosen) and fits(limbs))
     }
   }
 
-  hit = hits.get(chosen.size) else return chosen.list()
+  hit = hits.get(chosen.size) else return if fits(chosen) { chosen.list() } else { none }
   able = by_preference(try kit.reach.get(hit.instrument), recent)
   for at, limb in able {
     invariant every limbs: List<Limb> {
-      if can_play(kit, hits, limbs) and limbs.starts_with(chosen) {
+      if can_play(kit, hits, limbs) and limbs.starts_with(chosen) and fits(limbs) {
         not able[..at].has(limbs[chosen.size])
       }
     }
 
     if chosen.has(limb) { continue }
-    if search(kit, hits, recent, chosen + [limb]) is some(limbs) { return limbs }
+    if search(kit, hits, recent, chosen + [limb], fits) is some(limbs) { return limbs }
   }
 
   none
@@ -70,19 +76,43 @@ fn search(kit: Kit, hits: [Hit], recent: Recent, chosen: [Limb]) -> Sticking {
 pub fn is_possible(kit: Kit, hits: [Hit]) -> Bool {
   claim result == any limbs: List<Limb> { can_play(kit, hits, limbs) }
 
-  search(kit, hits, Map(), []) is not none
+  search(kit, hits, Map(), [], _ => true) is not none
 }
 
-// Returns a sticking for each of the bar's instants.
-pub fn assign(kit: Kit, bar: Bar) -> List<Sticking> {
+// Each hit that was given a limb has that one.
+pub spec fn follows(limbs: [Limb], given: [Limb?]) -> Bool {
+  limbs.size == given.size and every i in 0..given.size { given[i] is none or given[i] == limbs[i] }
+}
+
+// Finds limbs for the hits that haven't been given one.
+pub fn complete(kit: Kit, hits: [Hit], given: [Limb?]) -> Sticking {
+  claim match result {
+    some(limbs) => can_play(kit, hits, limbs) and follows(limbs, given)
+    none => every limbs: List<Limb> { not (can_play(kit, hits, limbs) and follows(limbs, given)) }
+  }
+
+  search(kit, hits, Map(), [], limbs => {
+    limbs.size == given.size
+      and List.filled_by(given.size, i => i).all(i => given[i] is none or given[i] == limbs[i])
+  })
+}
+
+// Returns the best sticking that fits for each of the bar's instants.
+pub fn assign_where(kit: Kit, bar: Bar, fits: fn(Instant, [Limb]) -> Bool) -> List<Sticking> {
   claim result.size == bar.instants.size
-  claim every i in 0..result.size { is_right(kit, bar.instants[i].hits, result[i]) }
-  claim result.has(none) == not can_play_bar(kit, bar)
+  claim every i, instant in bar.instants {
+    match result[i] {
+      some(limbs) => can_play(kit, instant.hits, limbs) and fits(instant, limbs)
+      none => every limbs: List<Limb> {
+        not (can_play(kit, instant.hits, limbs) and fits(instant, limbs))
+      }
+    }
+  }
 
   var stickings = List<Sticking>(), recent = Map<Limb, Int>()
   for index, instant in bar.instants {
     recent.retain((_, struck) => instant.time.is_soon_after(bar.instants[struck].time))
-    sticking = search(kit, instant.hits, recent, [])
+    sticking = search(kit, instant.hits, recent, [], limbs => fits(instant, limbs))
     if sticking is some(limbs) {
       for limb in limbs { recent[limb] = index }
     }
@@ -91,4 +121,13 @@ pub fn assign(kit: Kit, bar: Bar) -> List<Sticking> {
   }
 
   stickings
+}
+
+// Returns a sticking for each of the bar's instants.
+pub fn assign(kit: Kit, bar: Bar) -> List<Sticking> {
+  claim result.size == bar.instants.size
+  claim every i in 0..result.size { is_right(kit, bar.instants[i].hits, result[i]) }
+  claim result.has(none) == not can_play_bar(kit, bar)
+
+  assign_where(kit, bar, (_, _) => true)
 }

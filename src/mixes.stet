@@ -1,10 +1,10 @@
 // Once a fill keeps an instrument, what sounds at one time may be written in several blocks of a
 // named chart, or be just a part of what's written in one. This judges those hits together.
-import ./bars { Bar, Hit }
+import ./bars { Bar, Hit, Instant }
 import ./charts { Advice }
 import ./fraction { Fraction }
-import ./kits { Kit }
-import ./limbs
+import ./kits { Kit, Limb }
+import ./limbs { Sticking }
 import ./songs { Cue, Library }
 
 // A hit, with the name of the pattern or the fill where it's written.
@@ -48,8 +48,13 @@ fn mixes_of(kit: Kit, library: Library, cue: Cue) -> List<Mix> {
   })
 }
 
-// `places` has the indexes of the mixes that each written moment has a hit in.
-type Mixes { all: List<Mix>, places: Map<(Text, Fraction), Set<Int>> = Map() }
+// `places` has the indexes of the mixes that each written moment has a hit in, and `given` has the
+// limbs that have been chosen so far.
+type Mixes {
+  all: List<Mix>,
+  places: Map<(Text, Fraction), Set<Int>> = Map(),
+  given: Map<Written, Limb> = Map(),
+}
 
 fn Mixes.new(kit: Kit, library: Library, cues: [Cue]) -> Mixes {
   var mixes = Mixes { all: cues.flat_map(cue => mixes_of(kit, library, cue)) }
@@ -67,6 +72,47 @@ fn Mixes.at(self, name: Text, time: Fraction) -> List<read Mix> {
   indexes.keys().map(index => @all[index])
 }
 
+fn with_limbs(name: Text, hits: [Hit], chosen: [Limb]) -> Map<Written, Limb> {
+  Map.of_pairs(List.filled_by(hits.size, at => (Written { name, hit: hits[at] }, chosen[at])))
+}
+
+// With these limbs, no limb has two of the mix's hits, and the rest can be played unless it's
+// impossible anyway.
+fn Mix.allows(self, kit: Kit, name: Text, given: [Limb?]) -> Bool {
+  if @culprit is none { return limbs.complete(kit, @hits(), given) is not none }
+  busy = given.filter_map(limb => limb)
+  @culprit != name and Set.of(busy).size == busy.size
+}
+
+// Whether these limbs for a written moment suit every mix that it's in.
+fn Mixes.allow(self, kit: Kit, name: Text, instant: Instant, chosen: [Limb]) -> Bool {
+  trial = with_limbs(name, instant.hits, chosen)
+  @at(name, instant.time).all(mix => {
+    mix.allows(kit, name, mix.written.map(written => trial.get(written) else @given.get(written)))
+  })
+}
+
+fn Mixes.choose(edit self, kit: Kit, name: Text, bar: Bar) -> List<Sticking> {
+  stickings = limbs.assign_where(kit, bar, (instant, chosen) => @allow(kit, name, instant, chosen))
+  for index, instant in bar.instants {
+    chosen = stickings[index] else continue
+    for written, limb in with_limbs(name, instant.hits, chosen) { @given[written] = limb }
+  }
+
+  stickings
+}
+
+// The limbs for a mix that's possible, which agree with those in the rows.
+fn Mixes.limbs_for(self, kit: Kit, mix: Mix) -> List<Limb> {
+  limbs.complete(kit, mix.hits(), mix.written.map(written => @given.get(written)))
+    else panic("the limbs in the rows leave no way to play a moment")
+}
+
+fn explain_limbs(hits: [Hit], chosen: [Limb]) -> Text {
+  strokes = List.filled_by(hits.size, at => "{hits[at].instrument} ({chosen[at].title})")
+  "limbs at {hits[0].time}: {strokes.join(", ")}"
+}
+
 // A line for each different remark, with the cues that it's about.
 fn comments(mixes: [read Mix], remark: fn(Mix) -> Text?) -> Text {
   var cues = Map<Text, List<Text>>()
@@ -77,12 +123,19 @@ fn comments(mixes: [read Mix], remark: fn(Mix) -> Text?) -> Text {
   cues.map((text, names) => "  # {text} in {names.join(", ")}\n").join("")
 }
 
-fn Mixes.advice(self, kit: Kit, name: Text, time: Fraction) -> Advice {
-  clashes = comments(@at(name, time), mix => {
+fn Mixes.advice(self, kit: Kit, name: Text, time: Fraction, sticking: Sticking) -> Advice {
+  here = @at(name, time)
+  clashes = comments(here, mix => {
     if mix.culprit == name { charts.explain_impossible(kit, mix.hits()) } else { none }
   })
 
-  Advice { clashes }
+  limb_notes = comments(here, mix => {
+    if mix.culprit is not none { return none }
+    chosen = @limbs_for(kit, mix)  // This also checks the limbs of a moment that needs no note.
+    if sticking is none { explain_limbs(mix.hits(), chosen) } else { none }
+  })
+
+  Advice { sticking, is_heard: not here.is_empty(), clashes, limb_notes }
 }
 
 // Advice for the moments of each fill and each pattern's last bar.
@@ -92,10 +145,18 @@ pub type Plan = Map<Text, Map<Fraction, Advice>>
 pub fn plan(kit: Kit, library: Library, cues: [Cue]) -> Plan {
   if cues.all(cue => cue.fills.all(name => library.fills[name].kept.is_empty())) { return Map() }
 
-  mixes = Mixes(kit, library, cues)
+  var mixes = Mixes(kit, library, cues)
   names = Set.of(cues.map(cue => cue.pattern) + cues.flat_map(cue => cue.fills)).keys()
-  Map.of(names, name => {
-    times = last_bar(library, name).instants.map(instant => instant.time)
-    (name, Map.of(times, time => (time, mixes.advice(kit, name, time))))
-  })
+  stickings = names.map(name => mixes.choose(kit, name, last_bar(library, name)))
+
+  // A note has to agree with every block's rows, so the notes wait until all have their limbs.
+  var found = Map<Text, Map<Fraction, Advice>>()
+  for number, name in names {
+    edit advice = found.get_or_insert(name, Map())
+    for index, instant in last_bar(library, name).instants {
+      advice[instant.time] = mixes.advice(kit, name, instant.time, stickings[number][index])
+    }
+  }
+
+  found
 }

@@ -325,3 +325,74 @@ test "a moment that's impossible by itself is explained once, whatever is kept w
   expect chart_of(song).text
     .ends_with("!\n  # impossible at 1/2: ride (RH), snare (LH RH), tom (RH LH)\n")
 }
+
+test "a fill's hits don't get the limb of a hit that it keeps" {
+  song = "pattern a\nhihat |xxxx|\nfill f from 1/2 keep hihat\ntom |xx.x|\nplay a+f"
+  expect chart_of(song).text == """
+    # 1 bar
+    play a+f  # bar 1
+
+    pattern a  # bar 1
+      hihat |x           x           x           x           |  # right hand
+
+    fill f from 1/2 keep hihat  # bar 1
+      tom   |x           x           .           x           |  # R right hand, L left hand
+      #      L           R                       R
+
+    """
+}
+
+test "a kept hit leaves the fill the only limb that it can use" {
+  song = "pattern a\nhihat |xx|\nfill f from 1/2 keep hihat\nride |x|\nplay a a+f"
+  expect chart_of(song).text.ends_with("""
+      hihat |x                       x                       |  # R right hand, L left hand
+      #      R                       L
+
+    fill f from 1/2 keep hihat  # bar 2
+      ride  |x                                               |  # right hand
+
+    """)
+}
+
+test "a hit whose limb depends on the groove has a note for each" {
+  song = """
+    pattern a
+    ride |xx|
+    pattern b
+    snare |xx|
+    pattern c
+    fill f from 1/2 keep ride snare
+    tom |xx|
+    play a+f b+f c+f a+f+f
+    """
+  expect chart_of(song).text.ends_with("""
+      tom   |x                       x                       |  # R right hand
+      #                              R
+      # limbs at 1/2: ride (right hand), tom (left hand) in a+f, a+f+f
+      # limbs at 1/2: snare (left hand), tom (right hand) in b+f
+      # limbs at 1/2: tom (right hand) in c+f
+
+    """)
+}
+
+test "a moment that's impossible under one groove still has limbs for another" {
+  expect chart_of("{keepers}play hats+roll beat+roll").text.ends_with("""
+      tom   |x                       x                       |  # right hand
+      #      !
+      # impossible at 1/2: hihat (RH LH), snare (LH RH), tom (RH LH) in beat+roll
+      # limbs at 1/2: hihat (right hand), tom (left hand) in hats+roll
+
+    """)
+}
+
+test "what's kept of an impossible moment gets limbs that the fill doesn't have" {
+  song = "{clashes}fill f from 1/2 keep snare\nhihat |x|\nplay big+f"
+  expect chart_of(song).text.ends_with("""
+      snare |.                       x                       |
+      # limbs at 1/2: hihat (right hand), snare (left hand) in big+f
+
+    fill f from 1/2 keep snare  # bar 2
+      hihat |x                                               |  # right hand
+
+    """)
+}
