@@ -2,14 +2,14 @@
 // So a slip in the program's reader can't hide one in its writer.
 import ./generated { Tap, ticks_per_bar }
 
-const limb_titles = ["right hand", "left hand", "right foot", "left foot"]
+pub const limb_titles = ["right hand", "left hand", "right foot", "left foot"]
 const limb_letters = "RLrl"
 const first_column = 5  // After `  a |`.
 
 pub data Hit { tap: Tap, column: Int, limb: Int? = none }
 
 // `steps` is none for a row of timed hits.
-pub data Row { drum: Text, steps: Int?, hits: List<Hit> }
+pub data Row { drum: Text, steps: Int?, hits: List<Hit>, has_letters: Bool = false }
 
 // One bar of a pattern, or a fill. `ticks` has the start and the end of what its rows divide.
 pub data Pattern {
@@ -81,14 +81,14 @@ fn read_limbs(edit row: Row, comment: Str, below: Str?, flagged_columns: [Int]) 
   }
 
   used = [0, 1, 2, 3].filter(limb => row.hits.any(hit => hit.limb == limb))
-  expect used.size > 1
+  row.has_letters = true
   expect comment
     == used.map(limb => "{limb_letters[limb..limb + 1]} {limb_titles[limb]}").join(", ")
 }
 
 fn read_bar(heading: Str, lines: [Str]) -> Pattern {
   (title, some(note)) = heading.cut_text("  # ") else panic("a heading has no note")
-  (name, from, to) = match title.split(' ').list() {
+  (name, from, to) = match title.cut_text(" keep ").0.split(' ').list() {
     ["pattern", name] => (name, "0", "1")
     ["fill", name, "from", from] => (name, from, "1")
     ["fill", name, "from", from, "to", to] => (name, from, to)
@@ -96,8 +96,9 @@ fn read_bar(heading: Str, lines: [Str]) -> Pattern {
   }
 
   ticks = (tick_of(from), tick_of(to))
-  end = lines.find_where(line => line.has('!')) else lines.size
-  flagged_columns = if end < lines.size { inked_columns(lines[end]) } else { [] }
+  end = lines.find_where(line => line.has('!') or line.starts_with("  # limbs at ")) else lines.size
+  has_flags = end < lines.size and lines[end].has('!')
+  flagged_columns = if has_flags { inked_columns(lines[end]) } else { [] }
   expect flagged_columns.all(column => lines[end][column] == '!')
 
   var rows = List<Row>(), at = 0
@@ -107,13 +108,13 @@ fn read_bar(heading: Str, lines: [Str]) -> Pattern {
     at += 1
     if comment is some(text) {
       read_limbs(edit row, text, lines[at..end].first(), flagged_columns)
-      if text.has(',') { at += 1 }
+      if row.has_letters { at += 1 }
     }
 
     rows.push(row)
   }
 
-  explanations = lines[min(end + 1, lines.size)..].map(line => Text(line))
+  explanations = lines[end + Int(has_flags)..].map(line => Text(line))
   Pattern { name, note, ticks, rows, flagged_columns, explanations }
 }
 
@@ -183,6 +184,14 @@ pub fn Pattern.skipping(take self, ticks: [Int]) -> Pattern {
   }
 
   self
+}
+
+// What the comments below the rows that begin with `start` say of one word of the play lines.
+pub fn Pattern.remarks(self, start: Str, word: Str) -> List<Text> {
+  @explanations.filter_map(line => {
+    (remark, words) = (try line.strip_prefix("  # {start}: ")).cut_text(" in ")
+    if words is some(list) and not list.split_text(", ").has(word) { none } else { Text(remark) }
+  })
 }
 
 // In order of time, and then of instrument.

@@ -66,10 +66,11 @@ fn taps_of(parts: Parts, start: Int, end: Int) -> List<Tap> {
 }
 
 // The rows go around from the one for `top`, so they aren't always in order of their names.
-fn rows_text(bars: [Parts], top: Drum, start: Int, end: Int) -> Text {
+fn rows_text(bars: [Parts], top: Drum, start: Int, end: Int, kept: [Text] = []) -> Text {
   var text = ""
   for row in 0..drums.size {
     drum = (top + row) % drums.size
+    if kept.has(drums[drum]) { continue }
     text.add("{drums[drum]} |{bars.map(parts => parts[drum].text(start, end)).join("|")}|\n")
   }
 
@@ -92,21 +93,36 @@ fn Pattern.bars(self) -> List<List<Tap>> {
   @all_bars[..=@extra_bars].map(parts => taps_of(parts, 0, ticks_per_bar))
 }
 
-data Fill { one_end: Twelfth, other_end: Twelfth, parts: Parts, top: Drum }
+// A drum that's kept has no row.
+type Keeps = List<Drum> where it.size <= 6
+data Fill { one_end: Twelfth, other_end: Twelfth, parts: Parts, top: Drum, keeps: Keeps }
 
 fn Fill.from(self) -> Int { min(@one_end, @other_end) }
 fn Fill.to(self) -> Int { max(@one_end, @other_end) + 1 }
 
-fn Fill.text(self, name: Str) -> Text {
-  to = if @to() == 12 { "" } else { " to {@to()}/12" }
-  rows = rows_text([@parts], @top, @from() * ticks_per_twelfth, @to() * ticks_per_twelfth)
-  "fill {name} from {@from()}/12{to}\n{rows}"
+fn Fill.kept(self) -> List<Text> { Set.of(@keeps).keys().map(drum => Text(drums[drum])) }
+
+fn Fill.keep_text(self) -> Text {
+  if @keeps.is_empty() { "" } else { " keep {@kept().join(" ")}" }
 }
 
-fn Fill.over(self, bar: [Tap]) -> List<Tap> {
-  (start, end) = (@from() * ticks_per_twelfth, @to() * ticks_per_twelfth)
-  (bar.filter(tap => tap.0 < start or tap.0 >= end) + taps_of(@parts, start, end)).sorted()
+fn Fill.text(self, name: Str) -> Text {
+  to = if @to() == 12 { "" } else { " to {@to()}/12" }
+  rows = rows_text([@parts], @top, @from() * ticks_per_twelfth, @to() * ticks_per_twelfth, @kept())
+  "fill {name} from {@from()}/12{to}{@keep_text()}\n{rows}"
 }
+
+fn Fill.taps(self) -> List<Tap> {
+  kept = @kept()
+  taps_of(@parts, @from() * ticks_per_twelfth, @to() * ticks_per_twelfth)
+    .filter(tap => not kept.has(tap.1))
+}
+
+fn Fill.leaves(self, tap: Tap) -> Bool {
+  not (@from() <= tap.0 / ticks_per_twelfth < @to()) or @keeps.any(drum => drums[drum] == tap.1)
+}
+
+fn Fill.over(self, bar: [Tap]) -> List<Tap> { (bar.filter(tap => @leaves(tap)) + @taps()).sorted() }
 
 // A word of a play line. It's in `depth` groups: it opens those that it needs, and closes those
 // that the next word doesn't, or all of its own if `ends_groups`. A group has its last word's
@@ -249,7 +265,8 @@ pub fn Typed.play_lines(self) -> List<Text> {
 }
 
 // A pattern or a fill as it's written. `starts` has the number of the bar for each time that it's
-// started or put on, and `heard` has the index and the tick of each moment that's ever played.
+// started or put on, and `heard` has the index and the tick of each moment that's ever played,
+// in a song whose fills keep nothing.
 pub data Written {
   title: Text,
   bars: List<List<Tap>>,
@@ -260,10 +277,7 @@ pub data Written {
 fn Fill.written(self, number: Int) -> Written {
   (start, end) = (@from() * ticks_per_twelfth, @to() * ticks_per_twelfth)
   to = if @to() == 12 { "" } else { " to {time_text(end)}" }
-  Written {
-    title: "fill f{number} from {time_text(start)}{to}",
-    bars: [taps_of(@parts, start, end)],
-  }
+  Written { title: "fill f{number} from {time_text(start)}{to}{@keep_text()}", bars: [@taps()] }
 }
 
 // Marks the moments that are heard when a word is played. In the last bar, each twelfth belongs to
@@ -311,6 +325,41 @@ pub fn Typed.written(self) -> List<Written> {
   }
 
   pattern_order.map(number => patterns[number]) + fill_order.map(number => fills[number])
+}
+
+pub fn Typed.keeping_nothing(take self) -> Typed {
+  for edit fill in @fills { fill.keeps = [] }
+  self
+}
+
+// A hit that's played, and the name and the bar of the pattern or the fill where it's written.
+pub data Source { tap: Tap, name: Text, bar: Int }
+
+// What one word plays at one tick of one bar, in order of the drums.
+pub data Sound { word: Text, hits: List<Source> }
+
+pub fn Typed.sounds(self) -> List<Sound> {
+  var sounds = List<Sound>()
+  for word in @words() {
+    name = "p{word.pattern}"
+    bars = @patterns[word.pattern].bars()
+    for bar, taps in bars {
+      var hits = taps.map(tap => Source { tap, name, bar })
+      if bar == bars.size - 1 {
+        for number in word.fills {
+          hits.retain(hit => @fills[number].leaves(hit.tap))
+          hits.append(@fills[number].taps().map(tap => Source { tap, name: "f{number}", bar: 0 }))
+        }
+      }
+
+      text = name + word.fills.map(fill => "+f{fill}").join("")
+      for _, together in hits.sorted_by(hit => hit.tap).group_by(hit => hit.tap.0) {
+        sounds.push(Sound { word: text, hits: together })
+      }
+    }
+  }
+
+  sounds
 }
 
 // `reach` has a bit for each limb. They're listed around from `favorite`.

@@ -43,6 +43,10 @@ fn explanation(kit: TypedKit, moment: [by_eye.Hit]) -> Text {
 }
 
 fn expect_right_limbs(pattern: by_eye.Pattern, kit: TypedKit, is_played: fn(Int) -> Bool) {
+  for row in pattern.rows {
+    expect row.has_letters == (Set.of(row.hits.filter_map(hit => hit.limb)).size > 1)
+  }
+
   for moment in pattern.moments() {
     limbs = moment.filter_map(hit => hit.limb)
     expect Set.of(limbs).size == if is_impossible(kit, moment) { 0 } else { moment.size }
@@ -201,7 +205,7 @@ test "a named chart draws each bar as it's written, and flags just what's played
   typed: Typed,
   kit: TypedKit,
 ) {
-  song = with_names(typed)
+  song = with_names(typed).keeping_nothing()
   shown = by_eye.read_named(named_chart_of(song, kit).text)
   for number, written in song.written() {
     bars = shown.blocks[number].bars
@@ -216,6 +220,89 @@ test "a named chart draws each bar as it's written, and flags just what's played
       expect_right_limbs(bar.skipping(unheard), kit, tick => not unheard.has(tick))
       expect_preferred_limbs(bar, kit)
     }
+  }
+}
+
+// A named chart's bars, by their block's name and their place in it.
+type Drawn = Map<(Text, Int), by_eye.Pattern>
+
+fn bar_of(drawn: Drawn, source: generated.Source) -> read by_eye.Pattern {
+  drawn[(source.name, source.bar)]
+}
+
+fn hit_of(drawn: Drawn, source: generated.Source) -> by_eye.Hit {
+  row = bar_of(drawn, source).rows.first_where(row => row.drum == source.tap.1)
+    else panic("a row isn't drawn")
+  row.hits.first_where(hit => hit.tap == source.tap) else panic("a hit isn't drawn")
+}
+
+// Returns each hit's limb, from its row or else from the note below it, which has to agree with the
+// rows and with any other note.
+fn limbs_of(drawn: Drawn, sound: generated.Sound) -> List<Int> {
+  hits = sound.hits.map(source => hit_of(drawn, source))
+  start = "limbs at {generated.time_text(hits[0].tap.0)}"
+  var notes = Set<Text>()
+  for index, source in sound.hits {
+    if hits[index].limb is not none { continue }
+    [note] = bar_of(drawn, source).remarks(start, sound.word) else panic("a hit has no one limb")
+    notes.add(note)
+  }
+
+  if notes.is_empty() { return hits.filter_map(hit => hit.limb) }
+  [note] = notes.keys() else panic("two notes disagree")
+  strokes = note.split_text(", ").list()
+  expect strokes.size == hits.size
+  List.filled_by(hits.size, index => {
+    hit = hits[index]
+    limb = by_eye.limb_titles.find_where(title => strokes[index] == "{hit.tap.1} ({title})")
+      else panic("a note names no limb")
+    expect hit.limb is none or hit.limb == limb
+    limb
+  })
+}
+
+test "with kept hits, all that sounds together has different limbs, or is flagged because it can't" (
+  typed: Typed,
+  kit: TypedKit,
+) {
+  song = with_names(typed)
+  shown = by_eye.read_named(named_chart_of(song, kit).text)
+  var drawn = Map<(Text, Int), by_eye.Pattern>()
+  for number, written in song.written() {
+    bars = shown.blocks[number].bars
+    expect bars.map(bar => bar.hits().map(hit => hit.tap)) == written.bars
+    for index, bar in bars {
+      expect_lined_up(bar)
+      expect_right_rows(bar, kit)
+      drawn[(bar.name, index)] = bar
+    }
+  }
+
+  // The block, the bar and the column of each hit that's ever part of an impossible moment.
+  var suspects = Set<(Text, Int, Int)>()
+  for sound in song.sounds() {
+    hits = sound.hits.map(source => hit_of(drawn, source))
+    if not is_impossible(kit, hits) {
+      limbs = limbs_of(drawn, sound)
+      expect Set.of(limbs).size == hits.size
+      for index, hit in hits { expect kit.limbs(hit.tap.1).has(limbs[index]) }
+      continue
+    }
+
+    in_rows = hits.filter_map(hit => hit.limb)
+    expect Set.of(in_rows).size == in_rows.size
+    start = "impossible at {generated.time_text(hits[0].tap.0)}"
+    expect sound.hits.any(source => {
+      bar = bar_of(drawn, source)
+      bar.flagged_columns.has(hit_of(drawn, source).column)
+        and bar.remarks(start, sound.word).size == 1
+    })
+
+    for index, source in sound.hits { suspects.add((source.name, source.bar, hits[index].column)) }
+  }
+
+  for (name, index), bar in drawn {
+    for column in bar.flagged_columns { expect suspects.has((name, index, column)) }
   }
 }
 
