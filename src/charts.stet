@@ -96,8 +96,7 @@ fn Page.rows(self, bar: Bar, stickings: [Sticking]) -> List<Row> {
 }
 
 // Names the row's limb beside it, or if it has several, puts a letter under each hit. So does a row
-// with a hit in `gaps`, which is played with no limb and no flag, or it would seem to have the
-// limb.
+// with a hit in `gaps`, which is played but has no limb here, and mustn't seem to have the row's.
 fn Page.draw_row(self, span: Span, columns: Grid, row: Row, gaps: Set<Fraction>) -> Text {
   steps = "{@label(row.instrument)}|{columns.draw(grid.cells(span, row.hits))}|"
   used = Limb.all.filter(limb => row.strokes.any(stroke => stroke.limb == limb))
@@ -167,6 +166,7 @@ pub fn Page.draw_bar(
     if here is some(given) {
       stickings[index] = given.sticking
       comments.add(given.limb_notes)
+      if not given.limb_notes.is_empty() { gaps.add(instant.time) }
     }
   }
 

@@ -377,7 +377,8 @@ test "a hit whose limb depends on the groove has a note for each" {
 
 test "a moment that's impossible under one groove still has limbs for another" {
   expect chart_of("{keepers}play hats+roll beat+roll").text.ends_with("""
-      tom   |x                       x                       |  # right hand
+      tom   |x                       x                       |  # R right hand
+      #                              R
       #      !
       # impossible at 1/2: hihat (RH LH), snare (LH RH), tom (RH LH) in beat+roll
       # limbs at 1/2: hihat (right hand), tom (left hand) in hats+roll
