@@ -125,6 +125,21 @@ pub fn Fill.replaces(self, hit: Hit) -> Bool {
   @span.has(hit.time) and not @kept.has(hit.instrument)
 }
 
+fn Bar.merged_with(self, fill: Fill) -> Bar {
+  claim every hit: Hit {
+    result.has(hit) == (fill.bar.has(hit) or (@has(hit) and not fill.replaces(hit)))
+  }
+
+  left = @hits().filter(hit => not fill.replaces(hit))
+  added = fill.bar.hits()
+  proof each_hit_is_listed_once(@instants)
+  proof each_hit_is_listed_once(fill.bar.instants)
+  prove every hit in added { fill.replaces(hit) }
+  prove has_no_double(left)
+  proof no_double_across(left, fill, added)
+  Bar(left + added)
+}
+
 pub fn Bar.with_fill(self, fill: Fill) -> Bar {
   // There's the fill, what it doesn't replace, and nothing else.
   claim every hit: Hit {
@@ -136,9 +151,7 @@ pub fn Bar.with_fill(self, fill: Fill) -> Bar {
     if not fill.span.has(hit.time) or fill.kept.has(hit.instrument) { result.has(hit) == @has(hit) }
   }
 
-  if not fill.kept.is_empty() {
-    return Bar(@hits().filter(hit => not fill.replaces(hit)) + fill.bar.hits())
-  }
+  if not fill.kept.is_empty() { return @merged_with(fill) }
 
   // Whole instants come and go, so nothing has to be lined up again.
   earlier = @instants.filter(instant => instant.time.is_before(fill.span.start))

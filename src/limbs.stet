@@ -84,6 +84,17 @@ pub spec fn follows(limbs: [Limb], given: [Limb?]) -> Bool {
   limbs.size == given.size and every i in 0..given.size { given[i] is none or given[i] == limbs[i] }
 }
 
+fn agrees(limbs: [Limb], given: [Limb?]) -> Bool {
+  claim result == follows(limbs, given)
+
+  if limbs.size != given.size { return false }
+  for at, wanted in given {
+    if wanted is some(limb) and limb != limbs[at] { return false }
+  }
+
+  true
+}
+
 // Finds limbs for the hits that haven't been given one.
 pub fn complete(kit: Kit, hits: [Hit], given: [Limb?]) -> Sticking {
   claim match result {
@@ -91,10 +102,7 @@ pub fn complete(kit: Kit, hits: [Hit], given: [Limb?]) -> Sticking {
     none => every limbs: List<Limb> { not (can_play(kit, hits, limbs) and follows(limbs, given)) }
   }
 
-  search(kit, hits, Map(), [], limbs => {
-    limbs.size == given.size
-      and List.filled_by(given.size, i => i).all(i => given[i] is none or given[i] == limbs[i])
-  })
+  search(kit, hits, Map(), [], limbs => agrees(limbs, given))
 }
 
 // Returns the best sticking that fits for each of the bar's instants.

@@ -18,6 +18,9 @@ fn Mix.hits(self) -> List<Hit> { @written.map(written => written.hit) }
 
 // The first pattern or fill whose own share is impossible, or else the last one.
 fn find_culprit(kit: Kit, together: [Written]) -> Text? {
+  spec hits = together.map(written => written.hit)
+  claim (result is none) == any chosen: List<Limb> { limbs.can_play(kit, hits, chosen) }
+
   if limbs.is_possible(kit, together.map(written => written.hit)) { return none }
   for name, share in together.group_by(written => written.name) {
     if not limbs.is_possible(kit, share.map(written => written.hit)) { return name }

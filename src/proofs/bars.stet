@@ -84,3 +84,10 @@ proof fn fill_fits_between(earlier: [Instant], fill: Fill, later: [Instant]) {
     fraction.times_are_ordered(instant.time, fill.span.end, fill.span.start)
   }
 }
+
+// Whether a fill replaces a hit only depends on its time and its instrument.
+proof fn no_double_across(left: [Hit], fill: Fill, added: [Hit]) {
+  require has_no_double(left), every hit in left { not fill.replaces(hit) }
+  require has_no_double(added), every hit in added { fill.replaces(hit) }
+  claim has_no_double(left + added)
+}
