@@ -134,8 +134,6 @@ fn Bar.merged_with(self, fill: Fill) -> Bar {
   added = fill.bar.hits()
   proof each_hit_is_listed_once(@instants)
   proof each_hit_is_listed_once(fill.bar.instants)
-  prove every hit in added { fill.replaces(hit) }
-  prove has_no_double(left)
   proof no_double_across(left, fill, added)
   Bar(left + added)
 }

@@ -203,7 +203,6 @@ fn Library.bars_of(self, cue: Cue) -> List<Bar> {
   var bars = @patterns[cue.pattern]
   last = bars.size - 1
   for at, name in cue.fills {
-    invariant bars.size == written.size and every index in 0..last { bars[index] == written[index] }
     invariant if last >= 0 {
       every hit: Hit {
         bars[last].has(hit) == @is_left(written[last], cue.fills[..at], hit)

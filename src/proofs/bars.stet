@@ -80,6 +80,8 @@ proof fn fill_fits_between(earlier: [Instant], fill: Fill, later: [Instant]) {
   claim times_rise(earlier + fill.bar.instants + later)
 
   joined_times_rise(earlier, fill.span.start, fill.bar.instants)
+
+  // What's before the fill's start is also before its end.
   prove every instant in earlier { instant.time.is_before(fill.span.end) } by {
     fraction.times_are_ordered(instant.time, fill.span.end, fill.span.start)
   }
