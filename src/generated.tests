@@ -332,6 +332,33 @@ pub fn Typed.keeping_nothing(take self) -> Typed {
   self
 }
 
+// Hits seldom meet by chance. This puts them all on twelfths of the bar, has each fill cover the
+// middle of it and keep three drums, and plays every pattern with one fill and with two.
+pub fn Typed.crowded(take self) -> Typed {
+  for edit pattern in @patterns {
+    for edit parts in pattern.all_bars {
+      for edit part in parts { part.division = :any_steps(12) }
+    }
+  }
+
+  for edit fill in @fills {
+    fill.one_end = fill.one_end / 3
+    fill.other_end = 11 - fill.other_end / 3
+    fill.keeps = [fill.top, (fill.top + 1) % 5, (fill.top + 2) % 5]
+    steps = fill.to() - fill.from()
+    for edit part in fill.parts { part.division = :any_steps(steps) }
+  }
+
+  var words = @rest.first_items(4).list()
+  for pattern in 0..3 {
+    words.push(Word { ..@first, pattern, fills: [0] })
+    words.push(Word { ..@first, pattern, fills: [1, 2] })
+  }
+
+  @rest = words
+  self
+}
+
 // A hit that's played, and the name and the bar of the pattern or the fill where it's written.
 pub data Source { tap: Tap, name: Text, bar: Int }
 

@@ -261,11 +261,8 @@ fn limbs_of(drawn: Drawn, sound: generated.Sound) -> List<Int> {
   })
 }
 
-test "with kept hits, all that sounds together has different limbs, or is flagged because it can't" (
-  typed: Typed,
-  kit: TypedKit,
-) {
-  song = with_names(typed)
+// All that sounds together has different limbs, or is flagged because it can't.
+fn expect_right_together(song: Typed, kit: TypedKit) {
   shown = by_eye.read_named(named_chart_of(song, kit).text)
   var drawn = Map<(Text, Int), by_eye.Pattern>()
   for number, written in song.written() {
@@ -304,6 +301,21 @@ test "with kept hits, all that sounds together has different limbs, or is flagge
   for (name, index), bar in drawn {
     for column in bar.flagged_columns { expect suspects.has((name, index, column)) }
   }
+}
+
+test "a named chart judges kept hits with what they're played with" (typed: Typed, kit: TypedKit) {
+  expect_right_together(with_names(typed), kit)
+}
+
+test "a named chart judges kept hits rightly where many of them meet" (
+  typed: Typed,
+  kit: TypedKit,
+) {
+  song = with_names(typed).crowded()
+  expect_right_together(song, kit)
+  chart = named_chart_of(song, kit)
+  expect read_by_program(chart.text) == song.played()
+  expect named.make(kits.read(kit.text()), chart.text) == chart
 }
 
 // What's added to the end of a row, or in front of it.
