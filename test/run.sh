@@ -86,6 +86,21 @@ awk 'BEGIN {
 expect_named_chart 0 sections
 grep -qxF 'play S10000: p10000+f10000  # bars 19999-20000' out
 
+# One fill that keeps the hands going, on ten thousand grooves. It only clashes with the last.
+awk 'BEGIN {
+  print "fill f from 1/2 keep ride snare\ntom |xxx|"
+  for (n = 1; n <= 10000; n++) {
+    printf "pattern p%d\n%s |xx|\nplay p%d+f x100\n", n, n % 2 ? "ride" : "snare", n
+  }
+  print "pattern both\nride |xx|\nsnare |xx|\nplay both+f"
+}' > keeping
+expect_exit 1 chart keeping --kit "$kit"
+grep -qx '# 1,000,001 bars, 3 different' out
+expect_named_chart 1 keeping
+grep -qx '# ! marks impossible moments in f' out
+grep -q '^  # impossible at 1/2: .* in both+f$' out
+test "$(grep -c '^  # limbs at 1/2: ' out)" = 2
+
 # A row of a million bars, with and without a second row joined to its end.
 awk 'BEGIN { printf "kick |"; for (bar = 0; bar < 1000000; bar++) printf "x.|" }' > wide
 expect_exit 0 chart wide --kit "$kit"
