@@ -63,7 +63,8 @@
 - A pattern or a fill that isn't played is left out of the chart, with no warning.
 - A group may go on over several play lines, but `groove+roll` has to be on one.
 - A pattern with no rows is a silent bar, and a fill with no rows is a break.
-- Rows with no heading are refused in a song that has a play line, and headings in one that has none.
+- Rows with no heading are refused in a song that has a play line, and headings in one that has
+  none.
 - A time whose arithmetic needs more than 64 bits is refused, and never rounded.
 - Text is UTF-8, and lines end with LF or CR LF. The other line breaks that an editor may show are
   refused: a bare CR, a form feed, U+000B, U+0085, U+2028 and U+2029. But a blank line may have a CR
@@ -76,4 +77,5 @@
   rows. Comments below give the limbs for each word of the play lines that can be played there.
 - A moment that's only impossible with kept hits is marked in the last fill that has a hit in it,
   with the words of the play lines that have it. A kept hit still has a limb in its own pattern.
-- A written moment that's impossible is only flagged if enough of it is ever left to be impossible.
+- A written moment that's impossible is flagged in its own block if what fills leave of it is ever
+  still impossible.

@@ -52,6 +52,10 @@ play cross x3 cross+ending
   and number of bars, and one with no rows is a silent bar. `then` is refused anywhere else.
 - **A fill** replaces every instrument `from` one fraction of the bar `to` another, or to the end.
   Its steps divide just that part. `groove+roll` is `groove` with `roll` in its last bar.
+- **`keep`** ends a fill's heading with instruments that go on as they were, as in
+  `fill roll from 1/2 keep kick pedal`. Each is listed once, has no row in that fill and, for
+  `chart`, is in the kit. Several fills go on from left to right, and each keeps what the bar has
+  by then.
 - **`play`** gives the order. `x3` plays the name or the group before it three times in all, as in
   `play intro (groove x3 groove+roll) x4`. Several play lines are read as one.
 - **A label** starts a section, which runs to the next label. It's a name and a colon at the start
@@ -144,14 +148,28 @@ fill roll from 1/2  # bar 8
 - An impossible moment is marked in the pattern or the fill where it's written. If a fill replaces
   it every time, it isn't flagged, and its hits just get no limbs. So the exit code is the plain
   chart's.
+- A fill's heading lists what it keeps, and those rows stay in their pattern. Kept hits are judged
+  with all that they're played with, so the fill doesn't get a limb that they have.
+- A moment that's only impossible with kept hits is marked in the last fill that has a hit in it.
+  If no one limb is left that suits every playing of a hit, its row gives none, and a `limbs at`
+  line does. Both name the words of the play lines that they're about:
+
+```
+fill roll from 1/2 keep hihat snare  # 2 times, first at bar 1
+  tom   |x                       x                       |  # R right hand
+  #                              R
+  #      !
+  # impossible at 1/2: hihat (RH LH), snare (LH RH), tom (RH LH) in beat+roll
+  # limbs at 1/2: hihat (right hand), tom (left hand) in hats+roll
+```
 
 ## What's proved, and what isn't
 
 Each stage below is proved by itself, for every input on which it returns. The code that reads your
 text and passes it from one stage to the next is only tested. That includes finding the rows, bars
-and steps, reading a timed hit or a fill's `from` and `to`, and working out the order of the bars
-from play lines or plain blocks. So it's tested, and not proved, that a whole song has just the hits
-that you typed. Labels and `then` are part of that reading.
+and steps, reading a timed hit or a fill's `from`, `to` and `keep`, and working out the order of the
+bars from play lines or plain blocks. So it's tested, and not proved, that a whole song has just the
+hits that you typed. Labels and `then` are part of that reading.
 - **Times.** A step's time is its exact share of the bar or the fill. Times are in lowest terms, so
   two that are the same moment are always equal.
 - **Rows.** Each step that isn't a rest becomes one hit, with its mark, at that step's time. In a
@@ -163,23 +181,27 @@ that you typed. Labels and `then` are part of that reading.
 - **Lining up.** The rows of a block that's accepted have the same number of bars. Each bar has just
   the hits that its rows gave it: none is lost, moved, doubled or invented. No instrument is struck
   twice at one moment, and no two moments of a bar have the same time.
-- **Fills.** A fill replaces what's in its span, and leaves the rest of the bar alone. Fills go on a
-  pattern's last bar and change no other, and a later one wins. Reading their names from a play line
-  is only tested.
+- **Fills.** A fill replaces what's in its span, but for the instruments that it keeps. It changes
+  no hit of those, and none outside its span. Fills go on a pattern's last bar and change no other,
+  and a later one wins but for what it keeps. Reading their names from a play line is only tested.
 - **Limbs.** At each moment, every hit gets a limb that reaches it, and no limb gets two. A moment
   is left without limbs only if no assignment exists, and a song is judged playable just when it has
-  no such moment. Printing the limbs and `!` marks, and the exit code, are only tested.
-- **Flags in a named chart.** A moment of a fill, or of a pattern's last bar, counts as played just
-  when some word of the play lines has it with no later fill over it. A pattern or a fill is judged
-  playable just when every moment of it that counts as played has an assignment. Finding those
-  words, and listing each pattern and fill that they name, are only tested.
+  no such moment. Printing the limbs and `!` marks, and the exit code, are only tested. So is that
+  a named chart's rows and notes give kept hits and a fill's hits different limbs.
+- **Flags in a named chart.** A moment of a fill, or of a pattern's last bar, counts as played whole
+  just when some word of the play lines has it with no later fill replacing any of its hits. A
+  pattern or a fill is judged playable just when every moment of it that's played whole has an
+  assignment, and no clash of kept hits was put down to it. Hits that were found to sound together
+  count as a clash just when they have no assignment. Finding those hits and those words, choosing
+  where a clash is marked, and listing each pattern and fill that's named, are only tested.
 - **Folding.** Bars with the same hits are equal however they were typed, and bars share a number
   just when they're equal. The folded order expands to exactly the order that was played.
 
 Checked for every chart: its text is read back before it's printed, and the program stops unless it
 has precisely the song's hits. That uses the reader that read the song, so it can't show a slip in
 that reader. A named chart also stops the program unless it's judged playable just when the plain
-chart would be.
+chart would be, and unless the limbs in its rows leave a way to play each possible moment that was
+found to have kept hits.
 
 Also only tested: that a valid song is accepted, that a `#` which touches the text before it is
 refused, the line and message for a mistake, reading kits, which of several possible limbs is
@@ -187,7 +209,7 @@ chosen, the layout, how short the chart is, and what `hits` prints. So are a nam
 lines, counts and bar numbers, and that it charts as itself.
 
 Generated songs are compared with an independent model. They have rows of up to 97 steps, timed
-hits, patterns of several bars and blocks, fills, nested groups, labels and plain blocks. Their
-plain and named charts are read by a second reader, which shares no code with the program. The hits
-and bar numbers that it finds are compared with the model's, and the limbs and `!` marks with a
-brute-force search.
+hits, patterns of several bars and blocks, fills that may keep instruments, nested groups, labels
+and plain blocks. Their plain and named charts are read by a second reader, which shares no code
+with the program. The hits and bar numbers that it finds are compared with the model's, and the
+limbs and `!` marks with a brute-force search.
