@@ -184,24 +184,27 @@ hits that you typed. Labels and `then` are part of that reading.
 - **Fills.** A fill replaces what's in its span, but for the instruments that it keeps. It changes
   no hit of those, and none outside its span. Fills go on a pattern's last bar and change no other,
   and a later one wins but for what it keeps. Reading their names from a play line is only tested.
-- **Limbs.** At each moment, every hit gets a limb that reaches it, and no limb gets two. A moment
-  is left without limbs only if no assignment exists, and a song is judged playable just when it has
-  no such moment. Printing the limbs and `!` marks, and the exit code, are only tested. So is that
-  a named chart's rows and notes give kept hits and a fill's hits different limbs.
-- **Flags in a named chart.** A moment of a fill, or of a pattern's last bar, counts as played whole
-  just when some word of the play lines has it with no later fill replacing any of its hits. A
-  pattern or a fill is judged playable just when every moment of it that's played whole has an
-  assignment, and no clash of kept hits was put down to it. Hits that were found to sound together
-  count as a clash just when they have no assignment. Finding those hits and those words, choosing
-  where a clash is marked, and listing each pattern and fill that's named, are only tested.
-- **Folding.** Bars with the same hits are equal however they were typed, and bars share a number
-  just when they're equal. The folded order expands to exactly the order that was played.
+- **Limbs.** A hit only gets a limb that reaches it, and no limb gets two hits at one moment of a
+  bar. In a plain chart, every hit gets a limb unless there's no way to play its moment, and a song
+  is judged playable just when it has no such moment. In a named chart with `keep`, a hit that can
+  be played may have no limb in its row, and it's only tested that kept hits and a fill's hits get
+  different limbs.
+- **Impossible moments in a named chart.** A pattern or a fill is judged unplayable if it has an
+  impossible moment that's ever played with none of its hits replaced. The only other cause is a
+  clash where a fill keeps instruments. Hits that were found to sound together count as a clash just
+  when there's no way to play them. Finding those hits, choosing which block is marked for them, and
+  listing each pattern and fill that's played, are only tested.
+- **Folding.** Two bars count as the same just when they have the same hits and marks, however they
+  were typed. The folded order expands to exactly the order that was played.
 
-Checked for every chart: its text is read back before it's printed, and the program stops unless it
-has precisely the song's hits. That uses the reader that read the song, so it can't show a slip in
-that reader. A named chart also stops the program unless it's judged playable just when the plain
-chart would be, and unless the limbs in its rows leave a way to play each possible moment that was
-found to have kept hits.
+In both kinds of chart, printing the limbs and `!` marks, and the exit code, are only tested.
+
+These are checked each time that a chart is made, and the program stops if one fails:
+- The chart's text is read back, and has precisely the song's hits. That uses the reader that read
+  the song, so it can't show a slip in that reader.
+- A named chart is judged playable just when the plain chart would be.
+- Where kept hits were found to sound with others, and they can all be played, the limbs that were
+  chosen for a named chart's rows leave a way to play them.
 
 Also only tested: that a valid song is accepted, that a `#` which touches the text before it is
 refused, the line and message for a mistake, reading kits, which of several possible limbs is
