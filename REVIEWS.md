@@ -77,3 +77,70 @@ These follow the written rules, but each could mislead a drummer.
    1/2, `f` keeps them and adds a tom, and `g` keeps all three and adds a kick. With
    examples/rock.kit, the named chart of `a+f+g` puts the `!` under `g`'s kick. The tom, which needs
    a third hand, has no limb, no `!` and no comment in `f`.
+
+## 2027-01-07, second review, of 55b339e
+Two more small bugs. Neither gives a wrong hit or a wrong verdict on a song. The code hasn't changed
+since the review above, so its bugs and questions still stand.
+
+### What I tried
+- 20,000 random songs and kits, with names such as `then`, `keep` and `x2`, fractions of up to 63
+  bits, and over a third of them damaged by stray bytes, cuts or moved lines. None panicked, each
+  refusal had a line number and no output, and each chart gave back its hits and charted as itself.
+  Tabs, CR LF and a byte order mark changed no named chart.
+- In those charts, the layout (fewest steps, columns in order and to scale, the column of each `!`)
+  and which limb is preferred, against a model of NOTES.md's rules. They all agreed. The model
+  doesn't judge the preferred limb in a named chart with `keep`, where I found bug 1 by hand.
+- "Every song that's accepted today gives the same answer": half of the songs had no `keep`, and I
+  also gave those to a build of 3b3bb7e. Whatever it accepted has the same output now, from all
+  three commands. The owner's 23 cases pass too.
+- The command line: repeated and misplaced options, odd file names, folders, UTF-16, closed standard
+  streams, a full disk and a limit on file size.
+- Size: orders of 100,000 bars that are hard to fold (Fibonacci, Thue-Morse, square-free), 200
+  patterns under each of 200 fills with `keep`, 2,000 instruments, and ten million bars. The slowest
+  was 100,000 different bars, at 6 s.
+
+### Bug 1: a named chart doesn't alternate a fill's fast notes with the hits that it keeps
+Run `chart song --kit examples/rock.kit --named` with this song:
+
+```
+pattern a
+hihat |xxxxxxxx|
+
+fill f from 1/2 keep hihat
+tom |.x.x.x.x|
+
+play a+f
+```
+
+**Right answer:** the tom gets the left hand, as it does in the plain chart. Each tom hit comes a
+sixteenth after a kept hihat hit on the right hand, and the kit lets either hand play the tom.
+NOTES.md says "A limb that struck less than an eighth of a bar ago is tried last, so fast notes
+alternate." That starts afresh in each fill, but all of these hits are inside the fill's span.
+
+**What it did:** both rows say `# right hand`. So that hand plays eight sixteenths in a row, jumping
+between hihat and tom, while the left does nothing. No limb has two hits at once, and the exit code
+is 0. This is an ordinary use of `keep`. If "afresh" is meant to leave out kept hits too, then
+NOTES.md should say so.
+
+### Bug 2: help that can't be written exits with 101
+    tmp/main --help > /dev/full
+
+**Right answer:** exit code 3. README.md says "3 if output was lost", and lists no 101. `hits` does
+exit with 3 there.
+
+**What it did:** it exited with 101 and `The program couldn't write its standard output.` So did
+`chart --help` and `hits --help`. It does say what went wrong, so this hardly matters.
+
+### For the owner to decide
+1. **Should a row's limb seem to cover an impossible moment that's always replaced?** Give `a` the
+   rows `crash |x..x|`, `ride |.xxx|` and `snare |.x.x|`, and always play it with a fill from 3/4.
+   With examples/rock.kit, the named chart has crash and ride together at 3/4, both rows say
+   `# right hand`, and there's no `!` or comment. README.md says that such hits "just get no limbs",
+   but your own example of `big+roll` has `# left hand` beside one, so I don't count it as a bug.
+2. **Should `then` between two bars be refused, as an instrument's name is?** In a pattern,
+   `kick |xx| then |xx|` is three bars, the second marked t, h, e, n, and `chart` exits with 0.
+3. **Should joined rows be noticed when a bar line is lost too?** `kick |x.x. snare |.x.x|` and
+   `kick |x.x.| snare .x.x|` both chart the letters of `snare` as kicks, and exit with 0.
+4. **Should README.md say what different bars cost?** Its "about 50 bytes for each bar played" is
+   right for repeats: ten million bars took 460 MB. But 100,000 different bars of about 24 hits
+   took 760 MB, which is 150 times what it suggests. No real song comes near that.
