@@ -397,3 +397,106 @@ test "what's kept of an impossible moment gets limbs that the fill doesn't have"
 
     """)
 }
+
+test "a fill's fast notes alternate with the hits that it keeps" {
+  song = """
+    pattern a
+    hihat |xxxxxxxx|
+    fill f from 1/2 keep hihat
+    tom |.x.x.x.x|
+    play a+f
+    """
+  text = """
+    # 1 bar
+    play a+f  # bar 1
+
+    pattern a  # bar 1
+      hihat |x     x     x     x     x     x     x     x     |  # right hand
+
+    fill f from 1/2 keep hihat  # bar 1
+      tom   |.     x     .     x     .     x     .     x     |  # left hand
+
+    """
+  expect chart_of(song) == Chart { text, is_playable: true }
+}
+
+test "a kept hit counts as a stroke, whichever groove it's in" {
+  song = """
+    pattern a
+    ride |..x.|
+    pattern b
+    ride |...x|
+    fill f from 1/2 keep ride
+    tom |.x.x.x.x|
+    play a+f b+f
+    """
+  text = """
+    # 2 bars
+    play a+f b+f  # bars 1-2
+
+    pattern a  # bar 1
+      ride |.                       x                       |  # right hand
+
+    pattern b  # bar 2
+      ride |.           .           .           x           |  # right hand
+
+    fill f from 1/2 keep ride  # 2 times, first at bar 1
+      tom  |.     x     .     x     .     x     .     x     |  # R right hand, L left hand
+      #           L           R           L           R
+
+    """
+  expect chart_of(song) == Chart { text, is_playable: true }
+}
+
+test "a hit before a fill's span, or one that's replaced, doesn't count as a stroke" {
+  song = """
+    pattern a
+    ride |x@11/16|
+    hihat |x@7/16 x@5/8 x@7/8|
+    fill f from 1/2 keep hihat
+    tom |x...x..x|
+    play a+f
+    """
+  text = """
+    # 1 bar
+    play a+f  # bar 1
+
+    pattern a  # bar 1
+      ride  |.  .  .  .  .  .  .  .  .  .  .  x  .  .  .  .  |  # right hand
+      hihat |.  .  .  .  .  .  .  x  .  .  x  .  .  .  x  .  |  # right hand
+
+    fill f from 1/2 keep hihat  # bar 1
+      tom   |x     .     .     .     x     .     .     x     |  # R right hand, L left hand
+      #      R                       R                 L
+
+    """
+  expect chart_of(song) == Chart { text, is_playable: true }
+}
+
+test "a hit that's kept from an earlier fill counts as a stroke" {
+  song = """
+    pattern a
+    kick |xxxx|
+    fill f from 1/2
+    tom |xx|
+    fill g from 1/2 keep tom
+    crash |.x.x.x.x|
+    play a+f+g
+    """
+  text = """
+    # 1 bar
+    play a+f+g  # bar 1
+
+    pattern a  # bar 1
+      kick  |x           x           x           x           |  # right foot
+
+    fill f from 1/2  # bar 1
+      tom   |x                       x                       |  # right hand
+
+    fill g from 1/2 keep tom  # bar 1
+      crash |.     x     .     x     .     x     .     x     |  # R right hand, L left hand
+      #            L           R           L           R
+
+    """
+  expect chart_of(song) == Chart { text, is_playable: true }
+}
