@@ -118,8 +118,10 @@ fn Fill.taps(self) -> List<Tap> {
     .filter(tap => not kept.has(tap.1))
 }
 
+fn Fill.covers(self, tap: Tap) -> Bool { @from() <= tap.0 / ticks_per_twelfth < @to() }
+
 fn Fill.leaves(self, tap: Tap) -> Bool {
-  not (@from() <= tap.0 / ticks_per_twelfth < @to()) or @keeps.any(drum => drums[drum] == tap.1)
+  not @covers(tap) or @keeps.any(drum => drums[drum] == tap.1)
 }
 
 fn Fill.over(self, bar: [Tap]) -> List<Tap> { (bar.filter(tap => @leaves(tap)) + @taps()).sorted() }
@@ -360,7 +362,8 @@ pub fn Typed.crowded(take self) -> Typed {
 }
 
 // A hit that's played, and the name and the bar of the pattern or the fill where it's written.
-pub data Source { tap: Tap, name: Text, bar: Int }
+// `kept_by` has the fills that were put over it.
+pub data Source { tap: Tap, name: Text, bar: Int, kept_by: List<Text> = [] }
 
 // What one word plays at one tick of one bar, in order of the drums.
 pub data Sound { word: Text, hits: List<Source> }
@@ -375,6 +378,10 @@ pub fn Typed.sounds(self) -> List<Sound> {
       if bar == bars.size - 1 {
         for number in word.fills {
           hits.retain(hit => @fills[number].leaves(hit.tap))
+          for edit hit in hits {
+            if @fills[number].covers(hit.tap) { hit.kept_by.push("f{number}") }
+          }
+
           hits.append(@fills[number].taps().map(tap => Source { tap, name: "f{number}", bar: 0 }))
         }
       }

@@ -318,6 +318,81 @@ test "a named chart judges kept hits rightly where many of them meet" (
   expect named.make(kits.read(kit.text()), chart.text) == chart
 }
 
+// The limbs in a named chart's rows, by a hit's block, its bar in that block and its tap.
+type InRows = Map<(Text, Int, generated.Tap), Int>
+
+fn limb_in(rows: InRows, source: generated.Source) -> Int? {
+  rows.get((source.name, source.bar, source.tap))
+}
+
+// No limb has two of the sound's hits, and if it can be played at all, it still can.
+fn suits(kit: TypedKit, rows: InRows, sound: generated.Sound) -> Bool {
+  busy = sound.hits.filter_map(source => limb_in(rows, source))
+  rest = sound.hits.filter(source => limb_in(rows, source) is none)
+  Set.of(busy).size == busy.size
+    and (has_assignment(rest.map(source => kit.limbs(source.tap.1)), busy)
+      or not has_assignment(sound.hits.map(source => kit.limbs(source.tap.1)), []))
+}
+
+// Each way to give the hits different limbs, best first.
+fn assignments(needs: [List<Int>], busy: [Int]) -> List<List<Int>> {
+  first = needs.first() else return [busy.list()]
+  first.filter(limb => not busy.has(limb)).flat_map(limb => assignments(needs[1..], busy + [limb]))
+}
+
+// Checks one bar against the rows above it, and adds its limbs to them.
+fn expect_preferred_below(
+  edit rows: InRows,
+  bar: by_eye.Pattern,
+  index: Int,
+  kit: TypedKit,
+  sounds: [generated.Sound],
+) {
+  // The tick and the limb of each kept hit, and then of the bar's own.
+  var strokes = sounds
+    .flat_map(sound => sound.hits.filter(source => source.kept_by.has(bar.name)))
+    .filter_map(source => limb_in(rows, source).map(limb => (source.tap.0, limb)))
+  own_sounds = sounds
+    .filter(sound => sound.hits.any(source => source.name == bar.name and source.bar == index))
+    .group_by(sound => sound.hits[0].tap.0)
+  for moment in bar.moments() {
+    if is_impossible(kit, moment) or bar.flagged_columns.has(moment[0].column) { continue }
+    tick = moment[0].tap.0
+    var last_struck = Map<Int, Int>()
+    for (struck, limb) in strokes {
+      if (last_struck.get(limb) else -1) < struck < tick { last_struck[limb] = struck }
+    }
+
+    var best = List<Int>()
+    needs = moment.map(hit => by_preference(kit.limbs(hit.tap.1), tick, last_struck))
+    for limbs in assignments(needs, []) {
+      for at, hit in moment { rows[(bar.name, index, hit.tap)] = limbs[at] }
+      if (own_sounds.get(tick) else []).all(sound => suits(kit, rows, sound)) {
+        best = limbs
+        break
+      }
+
+      for hit in moment { _ = rows.swap_remove((bar.name, index, hit.tap)) }
+    }
+
+    expect moment.filter_map(hit => hit.limb) == best
+    for limb in best { strokes.push((tick, limb)) }
+  }
+}
+
+test "each row of a named chart has the best limbs, given the rows above it and what it keeps" (
+  typed: Typed,
+  kit: TypedKit,
+  is_crowded: Bool,
+) {
+  song = if is_crowded { with_names(typed).crowded() } else { with_names(typed) }
+  sounds = song.sounds()
+  var rows = Map<(Text, Int, generated.Tap), Int>()
+  for block in by_eye.read_named(named_chart_of(song, kit).text).blocks {
+    for index, bar in block.bars { expect_preferred_below(edit rows, bar, index, kit, sounds) }
+  }
+}
+
 // What's added to the end of a row, or in front of it.
 table Slip         | before: Str | after: Str {
   bad_step         | ""          | "?|"
