@@ -40,6 +40,9 @@
 - A limb that struck less than an eighth of a bar ago is tried last, so fast notes alternate. This
   starts afresh in each bar, and in each fill of a named chart, where it goes by times in the bar.
   To keep an instrument on one limb, list only that limb in the kit.
+- In a named chart, a hit that a fill keeps counts as a stroke for that fill's later hits. It has to
+  be inside the fill's span, be played with that fill somewhere in the song, and have a limb in a
+  row higher up the chart. A hit that a later fill replaces or adds isn't one that it keeps.
 - When instruments at one moment want the same limb, the first by name gets it, if the rest can
   still be played.
 - No hit at a moment that's marked `!` is given a limb in its row.

@@ -143,8 +143,9 @@ fill roll from 1/2  # bar 8
 - Then come the patterns that are played, in order of first playing, and then the fills. A pattern
   is drawn without its fills, and counts each time that it's started. A fill counts each bar that
   it's put on, once.
-- A fill is stretched to the width of a bar, and its sticking starts afresh. Its timed hits and its
-  `impossible at` lines give times in the bar.
+- A fill is stretched to the width of a bar. Its timed hits and its `impossible at` lines give times
+  in the bar. Its sticking starts afresh, but its fast notes alternate with the hits that it keeps,
+  where those have limbs higher up the chart.
 - An impossible moment is marked in the pattern or the fill where it's written. If a fill replaces
   it every time, it isn't flagged, and its hits just get no limbs. So the exit code is the plain
   chart's.

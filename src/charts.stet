@@ -5,7 +5,7 @@ import ./form
 import ./fraction { Fraction, Span }
 import ./grid { Cell, Grid }
 import ./kits { Kit, Limb }
-import ./limbs { Sticking }
+import ./limbs { Sticking, Stroke }
 import ./songs { Song }
 
 const page_width = 80
@@ -78,7 +78,6 @@ fn Page.underline(self, columns: Grid, cells: [Cell]) -> Text {
 
 // One instrument's part in a bar. A hit with no limb has no stroke.
 data Row { instrument: Text, hits: List<Hit> = [], strokes: List<Stroke> = [] }
-data Stroke { time: Fraction, limb: Limb }
 
 fn Page.rows(self, bar: Bar, stickings: [Sticking]) -> List<Row> {
   var rows = Map<Text, Row>()

@@ -1,5 +1,6 @@
 // Gives each hit a hand or a foot.
 import ./bars { Bar, Hit, Instant }
+import ./fraction { Fraction }
 import ./kits { Kit, Limb }
 
 // A limb for each of the hits at one time, or none if they can't be played together.
@@ -31,13 +32,18 @@ pub spec fn can_play_bar(kit: Kit, bar: Bar) -> Bool {
   }
 }
 
-// For each limb that has only just struck, the index of the instant when it did.
-type Recent = Map<Limb, Int>
+pub data Stroke { time: Fraction, limb: Limb }
+
+// When each limb that has only just struck did so.
+type Recent = Map<Limb, Fraction>
 
 // The limb that has rested longest comes first, so that fast notes alternate. Otherwise the kit's
 // order stands. No limb is left out, so this never decides whether a moment can be played.
 fn by_preference(able: [Limb], recent: Recent) -> List<Limb> {
-  able.sorted_by(limb => recent.get(limb) else -1)
+  able.sorted_by(limb => match recent.get(limb) {
+    some(struck) => recent.count((_, other) => other.is_before(struck))
+    none => -1
+  })
 }
 
 // Tries every way to go on from `chosen`, which has the limbs for the first hits, until one fits.
@@ -105,8 +111,14 @@ pub fn complete(kit: Kit, hits: [Hit], given: [Limb?]) -> Sticking {
   search(kit, hits, Map(), [], limbs => agrees(limbs, given))
 }
 
-// Returns the best sticking that fits for each of the bar's instants.
-pub fn assign_where(kit: Kit, bar: Bar, fits: fn(Instant, [Limb]) -> Bool) -> List<Sticking> {
+// Returns the best sticking that fits for each of the bar's instants. `others` has strokes that are
+// played among them, in order of time. They count as the bar's own do, in which limb is preferred.
+pub fn assign_where(
+  kit: Kit,
+  bar: Bar,
+  others: [Stroke],
+  fits: fn(Instant, [Limb]) -> Bool,
+) -> List<Sticking> {
   claim result.size == bar.instants.size
   claim every i, instant in bar.instants {
     match result[i] {
@@ -117,12 +129,17 @@ pub fn assign_where(kit: Kit, bar: Bar, fits: fn(Instant, [Limb]) -> Bool) -> Li
     }
   }
 
-  var stickings = List<Sticking>(), recent = Map<Limb, Int>()
-  for index, instant in bar.instants {
-    recent.retain((_, struck) => instant.time.is_soon_after(bar.instants[struck].time))
+  var stickings = List<Sticking>(), recent = Map<Limb, Fraction>(), next = 0
+  for instant in bar.instants {
+    while others.get(next) is some(stroke) and stroke.time.is_before(instant.time) {
+      recent[stroke.limb] = stroke.time
+      next += 1
+    }
+
+    recent.retain((_, struck) => instant.time.is_soon_after(struck))
     sticking = search(kit, instant.hits, recent, [], limbs => fits(instant, limbs))
     if sticking is some(limbs) {
-      for limb in limbs { recent[limb] = index }
+      for limb in limbs { recent[limb] = instant.time }
     }
 
     stickings.push(sticking)
@@ -137,5 +154,5 @@ pub fn assign(kit: Kit, bar: Bar) -> List<Sticking> {
   claim every i in 0..result.size { is_right(kit, bar.instants[i].hits, result[i]) }
   claim result.has(none) == not can_play_bar(kit, bar)
 
-  assign_where(kit, bar, (_, _) => true)
+  assign_where(kit, bar, [], (_, _) => true)
 }

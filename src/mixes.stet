@@ -4,7 +4,7 @@ import ./bars { Bar, Hit, Instant }
 import ./charts { Advice }
 import ./fraction { Fraction }
 import ./kits { Kit, Limb }
-import ./limbs { Sticking }
+import ./limbs { Sticking, Stroke }
 import ./songs { Cue, Library }
 
 // A hit, with the name of the pattern or the fill where it's written.
@@ -35,10 +35,19 @@ fn last_bar(library: Library, name: Text) -> read Bar {
   bars[bars.size - 1]
 }
 
-fn mixes_of(kit: Kit, library: Library, cue: Cue) -> List<Mix> {
+// For each fill, the hits inside its span that it keeps, and that no later fill replaces.
+type Kept = Map<Text, Set<Written>>
+
+// Also adds what the cue's fills keep to `kept`.
+fn mixes_of(kit: Kit, library: Library, cue: Cue, edit kept: Kept) -> List<Mix> {
   names = [cue.pattern] + cue.fills
   var left = List<Written>()
   for at, name in names {
+    if library.fills.get(name) is some(fill) {
+      kept.get_or_insert(name, Set())
+        .extend(left.filter(written => fill.span.has(written.hit.time)))
+    }
+
     for hit in last_bar(library, name).hits() {
       if library.leaves(names[at + 1..], [hit]) { left.push(Written { name, hit }) }
     }
@@ -54,13 +63,18 @@ fn mixes_of(kit: Kit, library: Library, cue: Cue) -> List<Mix> {
 // `places` has the indexes of the mixes that each written moment has a hit in, and `given` has the
 // limbs that have been chosen so far.
 type Mixes {
-  all: List<Mix>,
+  all: List<Mix> = [],
+  kept: Kept = Map(),
   places: Map<(Text, Fraction), Set<Int>> = Map(),
   given: Map<Written, Limb> = Map(),
 }
 
 fn Mixes.new(kit: Kit, library: Library, cues: [Cue]) -> Mixes {
-  var mixes = Mixes { all: cues.flat_map(cue => mixes_of(kit, library, cue)) }
+  var mixes = Mixes {}
+  for cue in cues {
+    mixes.all.append(mixes_of(kit, library, cue, edit mixes.kept))
+  }
+
   for index, mix in mixes.all {
     for written in mix.written {
       mixes.places.get_or_insert((written.name, written.hit.time), Set()).add(index)
@@ -95,8 +109,20 @@ fn Mixes.allow(self, kit: Kit, name: Text, instant: Instant, chosen: [Limb]) -> 
   })
 }
 
+// The strokes of the hits that a fill keeps, in order of time. Blocks choose in the chart's order,
+// so only those above the fill have limbs yet.
+fn Mixes.kept_strokes(self, name: Text) -> List<Stroke> {
+  kept = @kept.get(name) else return []
+  var strokes =
+    kept.filter_map(written => Stroke { time: written.hit.time, limb: try @given.get(written) })
+  strokes.sort_with((a, b) => a.time.is_before(b.time))
+  strokes
+}
+
 fn Mixes.choose(edit self, kit: Kit, name: Text, bar: Bar) -> List<Sticking> {
-  stickings = limbs.assign_where(kit, bar, (instant, chosen) => @allow(kit, name, instant, chosen))
+  kept = @kept_strokes(name)
+  stickings =
+    limbs.assign_where(kit, bar, kept, (instant, chosen) => @allow(kit, name, instant, chosen))
   for index, instant in bar.instants {
     chosen = stickings[index] else continue
     for written, limb in with_limbs(name, instant.hits, chosen) { @given[written] = limb }

@@ -500,3 +500,39 @@ test "a hit that's kept from an earlier fill counts as a stroke" {
     """
   expect chart_of(song) == Chart { text, is_playable: true }
 }
+
+// Each of these hits comes just before the tom in `f`, whose favorite is the right hand.
+const strokes = """
+  pattern calm
+  pattern ride
+  ride |.x|
+  pattern snare
+  snare |.x|
+  pattern late
+  ride |x@17/32|
+  fill f from 1/2 keep ride snare
+  tom |x@9/16|
+  fill bell from 1/2 keep tom
+  ride |x|
+  fill stop from 1/2 keep tom
+
+  """
+
+table Stroking   | order: Str                  | hand: Str {
+  replaced_later | "ride+f+stop"               | "right"
+  once_played    | "ride+f+stop calm+f ride+f" | "left"
+  not_with_it    | "ride calm+f"               | "right"
+  fill_above     | "calm+bell+f"               | "left"
+  fill_below     | "calm+f calm+bell+f"        | "right"
+  put_on_later   | "calm+bell calm+f+bell"     | "right"
+  put_on_again   | "calm+bell calm+f+bell+f"   | "left"
+  both_at_once   | "snare+f ride+f"            | "right"
+  longest_rested | "late+f snare+f"            | "left"
+}
+
+test "a kept hit only counts if it's played with the fill, and has a limb above it" {
+  stroking = each(Stroking.all)
+  text = chart_of("{strokes}play {stroking.order}").text
+  row = text.lines().first_where(line => line.starts_with("  tom ")) else panic("f isn't drawn")
+  expect row.ends_with("# {stroking.hand} hand")
+}
