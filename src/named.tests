@@ -326,6 +326,43 @@ test "a moment that's impossible by itself is explained once, whatever is kept w
     .ends_with("!\n  # impossible at 1/2: ride (RH), snare (LH RH), tom (RH LH)\n")
 }
 
+test "a pattern and a fill that are each impossible at the same time are both flagged" {
+  kit = kits.read("ride: RH\nbell: RH\nkick: RF\nblock: RF\ntom: RH LH\n")
+  song = """
+    pattern a
+    ride |x|
+    bell |x|
+    fill f from 0 keep ride bell
+    kick |x|
+    block |x|
+    tom |x|
+    fill g from 0 keep ride bell kick block
+    play a+f+g
+    """
+  text = """
+    # 1 bar
+    # ! marks impossible moments in a, f
+    play a+f+g  # bar 1
+
+    pattern a  # bar 1
+      ride  |x                                               |
+      bell  |x                                               |
+      #      !
+      # impossible at 0: bell (RH), ride (RH)
+
+    fill f from 0 keep ride bell  # bar 1
+      kick  |x                                               |
+      block |x                                               |
+      tom   |x                                               |
+      #      !
+      # impossible at 0: bell (RH), block (RF), kick (RF), ride (RH) in a+f+g
+
+    fill g from 0 keep ride bell kick block  # bar 1
+
+    """
+  expect make(kit, song) == Chart { text, is_playable: false }
+}
+
 test "a fill's hits don't get the limb of a hit that it keeps" {
   song = "pattern a\nhihat |xxxx|\nfill f from 1/2 keep hihat\ntom |xx.x|\nplay a+f"
   expect chart_of(song).text == """
