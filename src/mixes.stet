@@ -16,10 +16,24 @@ data Mix { cue: Text, written: List<Written>, culprit: Text? }
 
 fn Mix.hits(self) -> List<Hit> { @written.map(written => written.hit) }
 
+// The hits that are written in one pattern or fill.
+spec fn share_of(together: [Written], name: Text) -> [Hit] {
+  together.filter(written => written.name == name).map(written => written.hit)
+}
+
 // The first pattern or fill whose own share is impossible, or else the last one.
 fn find_culprit(kit: Kit, together: [Written]) -> Text? {
   spec hits = together.map(written => written.hit)
   claim (result is none) == any chosen: List<Limb> { limbs.can_play(kit, hits, chosen) }
+
+  // If the hits can't all be played, no block is left out unless its own can.
+  claim if result is not none {
+    every written in together {
+      result == written.name or any chosen: List<Limb> {
+        limbs.can_play(kit, share_of(together, written.name), chosen)
+      }
+    }
+  }
 
   if limbs.is_possible(kit, together.map(written => written.hit)) { return none }
   for name, share in together.group_by(written => written.name) {
