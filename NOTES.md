@@ -21,6 +21,8 @@
    about the plain chart that a song with no play line gets.
 10. Every bar number in a named chart is the one that `hits` gives that bar.
 11. A label changes no hit.
+12. In a named chart, every pattern and fill whose own hits are played and impossible is flagged,
+    however many there are at that time.
 
 ## Other rules that a user would notice
 - Each moment is judged alone, with no regard to speed. A jump between two drums is never too fast.
@@ -81,4 +83,4 @@
 - A moment that's only impossible with kept hits is marked in the last fill that has a hit in it,
   with the words of the play lines that have it. A kept hit still has a limb in its own pattern.
 - A written moment that's impossible is flagged in its own block if what fills leave of it is ever
-  still impossible.
+  still impossible. If it's never played whole, its comment lists all that's played with it.

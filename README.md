@@ -146,9 +146,9 @@ fill roll from 1/2  # bar 8
 - A fill is stretched to the width of a bar. Its timed hits and its `impossible at` lines give times
   in the bar. Its sticking starts afresh, but its fast notes alternate with the hits that it keeps,
   where those have limbs higher up the chart.
-- An impossible moment is marked in the pattern or the fill where it's written. If a fill replaces
-  it every time, it isn't flagged, and its hits just get no limbs. So the exit code is the plain
-  chart's.
+- An impossible moment is marked in the pattern or the fill where it's written, and in each of them
+  if several are impossible at once. If a fill replaces it every time, it isn't flagged, and its
+  hits just get no limbs. So the exit code is the plain chart's.
 - A fill's heading lists what it keeps, and those rows stay in their pattern. Kept hits are judged
   with all that they're played with, so the fill doesn't get a limb that they have.
 - A moment that's only impossible with kept hits is marked in the last fill that has a hit in it.
@@ -193,8 +193,9 @@ hits that you typed. Labels and `then` are part of that reading.
 - **Impossible moments in a named chart.** A pattern or a fill is judged unplayable if it has an
   impossible moment that's ever played with none of its hits replaced. The only other cause is a
   clash where a fill keeps instruments. Hits that were found to sound together count as a clash just
-  when there's no way to play them. Finding those hits, choosing which block is marked for them, and
-  listing each pattern and fill that's played, are only tested.
+  when there's no way to play them, and every block whose own share of them can't be played is
+  blamed for it. Finding those hits, that no block is blamed wrongly, marking those that are blamed,
+  and listing each pattern and fill that's played, are only tested.
 - **Folding.** Two bars count as the same just when they have the same hits and marks, however they
   were typed. The folded order expands to exactly the order that was played.
 

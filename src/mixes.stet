@@ -11,8 +11,8 @@ import ./songs { Cue, Library }
 data Written { name: Text, hit: Hit }
 
 // All that a cue plays at one time in its last bar, in order of the instruments' names. If that's
-// impossible, `culprit` is the pattern or the fill to flag.
-data Mix { cue: Text, written: List<Written>, culprit: Text? }
+// impossible, `culprits` has the patterns and the fills to flag.
+data Mix { cue: Text, written: List<Written>, culprits: List<Text> }
 
 fn Mix.hits(self) -> List<Hit> { @written.map(written => written.hit) }
 
@@ -21,26 +21,35 @@ spec fn share_of(together: [Written], name: Text) -> [Hit] {
   together.filter(written => written.name == name).map(written => written.hit)
 }
 
-// The first pattern or fill whose own share is impossible, or else the last one.
-fn find_culprit(kit: Kit, together: [Written]) -> Text? {
+// Each pattern or fill whose own share is impossible, or else the last one.
+fn find_culprits(kit: Kit, together: [Written]) -> List<Text> {
   spec hits = together.map(written => written.hit)
-  claim (result is none) == any chosen: List<Limb> { limbs.can_play(kit, hits, chosen) }
+  claim result.is_empty() == any chosen: List<Limb> { limbs.can_play(kit, hits, chosen) }
 
   // If the hits can't all be played, no block is left out unless its own can.
-  claim if result is not none {
+  claim if not result.is_empty() {
     every written in together {
-      result == written.name or any chosen: List<Limb> {
+      result.has(written.name) or any chosen: List<Limb> {
         limbs.can_play(kit, share_of(together, written.name), chosen)
       }
     }
   }
 
-  if limbs.is_possible(kit, together.map(written => written.hit)) { return none }
-  for name, share in together.group_by(written => written.name) {
-    if not limbs.is_possible(kit, share.map(written => written.hit)) { return name }
+  if limbs.is_possible(kit, together.map(written => written.hit)) { return [] }
+  var culprits = List<Text>()
+  shares = together.group_by(written => written.name)
+  for name, share in shares {
+    invariant every written in together {
+      _rest.has(written.name) or culprits.has(written.name) or any chosen: List<Limb> {
+        limbs.can_play(kit, share_of(together, written.name), chosen)
+      }
+    }
+
+    prove share.map(written => written.hit) == share_of(together, name)
+    if not limbs.is_possible(kit, share.map(written => written.hit)) { culprits.push(name) }
   }
 
-  together[together.size - 1].name
+  if culprits.is_empty() { [together[together.size - 1].name] } else { culprits }
 }
 
 // A pattern's last bar, or a fill's only one.
@@ -70,7 +79,7 @@ fn mixes_of(kit: Kit, library: Library, cue: Cue, edit kept: Kept) -> List<Mix> 
   left.group_by(written => written.hit.time).map((_, together) => Mix {
     cue: names.join("+"),
     written: together.sorted_by(written => written.hit.instrument[..]),
-    culprit: find_culprit(kit, together),
+    culprits: find_culprits(kit, together),
   })
 }
 
@@ -110,9 +119,9 @@ fn with_limbs(name: Text, hits: [Hit], chosen: [Limb]) -> Map<Written, Limb> {
 // With these limbs, no limb has two of the mix's hits, and the rest can be played unless it's
 // impossible anyway.
 fn Mix.allows(self, kit: Kit, name: Text, given: [Limb?]) -> Bool {
-  if @culprit is none { return limbs.complete(kit, @hits(), given) is not none }
+  if @culprits.is_empty() { return limbs.complete(kit, @hits(), given) is not none }
   busy = given.filter_map(limb => limb)
-  @culprit != name and Set.of(busy).size == busy.size
+  not @culprits.has(name) and Set.of(busy).size == busy.size
 }
 
 // Whether these limbs for a written moment suit every mix that it's in.
@@ -169,11 +178,11 @@ fn comments(mixes: [read Mix], remark: fn(Mix) -> Text?) -> Text {
 fn Mixes.advice(self, kit: Kit, name: Text, time: Fraction, sticking: Sticking) -> Advice {
   here = @at(name, time)
   clashes = comments(here, mix => {
-    if mix.culprit == name { charts.explain_impossible(kit, mix.hits()) } else { none }
+    if mix.culprits.has(name) { charts.explain_impossible(kit, mix.hits()) } else { none }
   })
 
   limb_notes = comments(here, mix => {
-    if mix.culprit is not none { return none }
+    if not mix.culprits.is_empty() { return none }
     chosen = @limbs_for(kit, mix)  // This also checks the limbs of a moment that needs no note.
     if sticking is none { explain_limbs(mix.hits(), chosen) } else { none }
   })
