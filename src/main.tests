@@ -107,6 +107,59 @@ test "a # after a space is a comment, which may hold anything" with scenarios {
   })
 }
 
+test "a pasted space before a comment or at the end of a line is ignored" with scenarios {
+  with_tool(() => {
+    expect run_command("hits -", input: "kick |x.x.|{each("\u{a0}", "\u{3000}")}# verse\n")
+      == CommandResult { stdout: "1 0 kick x\n1 1/2 kick x\n" }
+
+    song = """
+      pattern a\u{a0}# groove
+      kick |x.x.|\u{a0}# verse
+      then\u{3000}# bar two
+      kick |xx| \u{a0} # again
+      snare |.x|\u{2003}
+
+      fill f from 1/2 keep kick\u{a0}# roll
+      tom |xx|\u{a0}
+
+      play a+f\u{202f}# once
+
+      """
+    expect run_command("hits -", input: song) == CommandResult {
+      stdout: "1 0 kick x\n1 1/2 kick x\n2 0 kick x\n2 1/2 kick x\n2 1/2 tom x\n2 3/4 tom x\n",
+    }
+  })
+}
+
+test "a line with just a pasted space is blank, in a song or a kit" with scenarios {
+  with_tool(() => {
+    scenarios.write_file("my.kit", "snare: LH RH\u{3000}\n\u{a0}\nkick: RF\u{a0}# foot\n")
+    song = "kick |xx|\n\u{a0}# still bar one\nsnare |.x|\n\u{a0}\nsnare |xxxx|\n"
+    expect run_command("chart - --kit my.kit", input: song) == CommandResult {
+      stdout: """
+        # 2 bars, 2 different
+        play A B
+
+        pattern A  # bar 1
+          snare |.                       x                       |  # left hand
+          kick  |x                       x                       |  # right foot
+
+        pattern B  # bar 2
+          snare |x           x           x           x           |  # left hand
+
+        """,
+    }
+  })
+}
+
+test "a zero-width character before a comment isn't a space" with scenarios {
+  with_tool(() => {
+    song = "kick |x.x.|\u{a0}# fine\nsnare |.x.x|\u{200b}# not a space\n"
+    expect run_command("hits -", input: song)
+      == refusal("-:2: a comment needs a space before its #")
+  })
+}
+
 fn joined_rows(place: Str, instrument: Str) -> CommandResult {
   refusal("{place}: {instrument} is an instrument, not a bar: each row needs its own line")
 }
