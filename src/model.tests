@@ -501,6 +501,36 @@ test "a # anywhere in a song or a kit is refused, unless it's set apart from the
   }
 }
 
+// Unicode's spaces, and a tab.
+const spaces = " \t\u{a0}\u{1680}\u{2000}\u{2001}\u{2002}\u{2003}\u{2004}\u{2005}\u{2006}"
+  + "\u{2007}\u{2008}\u{2009}\u{200a}\u{202f}\u{205f}\u{3000}"
+
+data Ending { spaces: [u8; 2], has_comment: Bool, has_cr: Bool }
+
+// A blank line gets no comment, since it would no longer end a block.
+fn with_endings(text: Str, endings: [Ending]) -> Text {
+  all = spaces.char_list()
+  var typed = ""
+  for index, line in text.lines() {
+    ending = endings[index % endings.size]
+    typed.add(line)
+    for number in ending.spaces { typed.push_char(all[number % all.size]) }
+    if ending.has_comment and not line.is_empty() { typed.add("# note") }
+    typed.add(if ending.has_cr { "\r\n" } else { "\n" })
+  }
+
+  typed
+}
+
+test "spaces of any kind at the ends of a song's and a kit's lines don't change its chart" (
+  song: Typed,
+  kit: TypedKit,
+  endings: [Ending; 7],
+) {
+  pasted_kit = kits.read(with_endings("\n{kit.text()}", endings))
+  expect named.make(pasted_kit, with_endings(song.text(), endings)) == named_chart_of(song, kit)
+}
+
 table Gap | text: Str {
   nothing | ""
   spaces  | "  "

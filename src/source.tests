@@ -48,7 +48,7 @@ test "a # after any character is a comment if that's white space, and is refused
   for c in every_char().filter(c => c != '#' and not breaks_a_line(c)) {
     typed = "\na{c}#b"
     if c == '\t' or unicode.category(c) == :space_separator {
-      expect lines(typed) == lines("\na{c}")
+      expect lines(typed) == lines("\na")
     } else {
       expect lines(typed) fails Mistake { line: 2, message: "a comment needs a space before its #" }
     }
@@ -58,4 +58,18 @@ test "a # after any character is a comment if that's white space, and is refused
 test "a line that shows nothing before its # is a comment" {
   indent = each("", " ", "\t", "\u{a0}", "\u{3000}", "\u{200b}", "\u{feff}")
   expect blocks("a |x|\n{indent}#b#c\nd |x|") == ["a |x|\nd |x|"]
+}
+
+test "any space at the end of a line is ignored, and no other character is" {
+  for c in every_char().filter(c => c != '#' and not breaks_a_line(c)) {
+    is_space = c == '\t' or unicode.category(c) == :space_separator
+    expect lines("a{c}\u{a0}")[0].text == if is_space { "a" } else { "a{c}" }
+    expect lines("{c}\u{3000}\r\n")[0].text.is_empty() == is_space
+  }
+}
+
+test "a line break beside a pasted space is refused" {
+  line_break = each("\r", "\u{b}", "\u{c}", "\u{85}", "\u{2028}", "\u{2029}")
+  typed = "{each("", "a")}{each("\u{a0}{line_break}", "{line_break}\u{a0}")}\r\n"
+  expect lines(typed) fails Mistake { line: 1, message: "lines have to end with LF or CR LF" }
 }
