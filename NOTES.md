@@ -63,8 +63,9 @@
 - With several fills on one bar, a later one wins where they overlap, but for what it keeps.
 - A fill's timed hits are times in the bar, and not shares of the fill.
 - A line that has only a comment doesn't end a pattern or a block.
-- Any Unicode space will do before a `#`. A zero-width character isn't a space, but a `#` with only
-  spaces and zero-width characters before it counts as being at the start of its line.
+- A zero-width character isn't a space, but a `#` with only spaces and zero-width characters before
+  it counts as being at the start of its line.
+- A space such as U+00A0 is refused before a line's first word, or between two of its words.
 - A pattern or a fill that isn't played is left out of the chart, with no warning.
 - A group may go on over several play lines, but `groove+roll` has to be on one.
 - A pattern with no rows is a silent bar, and a fill with no rows is a break.
@@ -73,7 +74,7 @@
 - A time whose arithmetic needs more than 64 bits is refused, and never rounded.
 - Text is UTF-8, and lines end with LF or CR LF. The other line breaks that an editor may show are
   refused: a bare CR, a form feed, U+000B, U+0085, U+2028 and U+2029. But a blank line may have a CR
-  or a form feed, and the text may end with a CR.
+  or a form feed if its spaces are all plain ones or tabs, and the text may end with a CR.
 - A named chart lists a fill's kept instruments in its heading, in my order, and copies no kept row.
 - There, a limb in a row is right every time that its hit is played, whatever is kept with it.
   Patterns choose first and then fills, in the chart's order, and each leaves limbs for the rest.

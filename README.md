@@ -66,6 +66,8 @@ play cross x3 cross+ending
   has to be at the start of the line or after white space, so `crash |x...|#...|` and `verse#1` are
   refused. But a `#` after a space is always a comment: `crash |x...| #...|` is one bar, with no
   warning.
+- **Any Unicode space** before a comment or at the end of a line is ignored, in a song or a kit, so
+  a line with nothing else on it is blank.
 
 ## Kits
 

@@ -4,7 +4,7 @@ import ./fraction { Fraction }
 
 pub data Mistake { line: Int, message: Text }
 
-// `text` has no comment, and no space at either end.
+// `text` has no comment, no ASCII space at its start, and no space of any kind at its end.
 pub data Line { number: Int, text: Text }
 
 pub fn Line.mistake(self, message: Str) -> Mistake { Mistake { line: @number, message } }
@@ -45,7 +45,8 @@ pub fn lines(input: [u8]) -> List<Line> {
       }
     }
 
-    kept.push(Line { number, text: content.trim() })
+    (words, _) = unicode.split_suffix_where(content, c => c.is_space())
+    kept.push(Line { number, text: words.trim_start() })
   }
 
   kept

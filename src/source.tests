@@ -64,7 +64,7 @@ test "any space at the end of a line is ignored, and no other character is" {
   for c in every_char().filter(c => c != '#' and not breaks_a_line(c)) {
     is_space = c == '\t' or unicode.category(c) == :space_separator
     expect lines("a{c}\u{a0}")[0].text == if is_space { "a" } else { "a{c}" }
-    expect lines("{c}\u{3000}\r\n")[0].text.is_empty() == is_space
+    expect lines("\n{c}\u{3000}\r\n")[1].text.is_empty() == is_space
   }
 }
 
