@@ -53,6 +53,9 @@ if [ -w /dev/full ]; then
   expect_lost_output hits "$examples/song.drums"
   expect_lost_output chart "$examples/song.drums" --kit "$kit"
   expect_lost_output chart "$examples/song.drums" --kit "$kit" --named
+  expect_lost_output --help
+  expect_lost_output chart --help
+  expect_lost_output hits --help
 fi
 
 # A million bars.
