@@ -56,6 +56,19 @@ if [ -w /dev/full ]; then
   expect_lost_output --help
   expect_lost_output chart --help
   expect_lost_output hits --help
+
+  # Whatever a command line prints, losing it is reported. This tries all those of up to 3 words.
+  cp "$examples/song.drums" song
+  cp "$kit" kit
+  words='chart hits help --help -h --version --named -kkit song'
+  for first in $words; do
+    for second in '' $words; do
+      for third in '' $words; do
+        "$PROGRAM" $first $second $third > out 2> err || true
+        if [ -s out ]; then expect_lost_output $first $second $third; fi
+      done
+    done
+  done
 fi
 
 # A million bars.
