@@ -35,6 +35,10 @@ fn load<T: Owned>(file: cli.FileOrDash, parse: fn([u8]) -> T fails Mistake) -> T
   }
 }
 
+fn print(text: Str) {
+  io.with_stdout(add => add(text)) catch e { fail Failure.lost_output("{e}") }
+}
+
 fn print_hits(song: Song) {
   hits = song.bars.map(bar => bar.hits())
   io.with_stdout(
@@ -59,13 +63,20 @@ fn print_chart(song_file: cli.FileOrDash, options: ChartOptions) -> Bool {
     charts.make(kit, input)
   })
 
-  io.with_stdout(add => add(chart.text)) catch e { fail Failure.lost_output("{e}") }
+  print(chart.text)
   chart.is_playable
 }
 
-fn run(command: Command) -> u8 {
-  match command {
-    :chart(file, options) => if print_chart(file, options) { 0 } else { 1 }
+fn run() -> u8 {
+  // The library wouldn't tell us if its help was lost.
+  options = cli.read<Options>("drumgrid", prints_help: false) catch e {
+    if e.reason is not :help { return cli.report(e) }
+    print(e.help.map(line => "{line}\n").join(""))
+    return 0
+  }
+
+  match options.command {
+    :chart(file, chart_options) => if print_chart(file, chart_options) { 0 } else { 1 }
     :hits(file) => {
       print_hits(load(file, songs.read))
       0
@@ -78,8 +89,7 @@ fn report(exit_code: u8, message: Str) -> u8 {
 }
 
 fn main() -> u8 {
-  options = cli.read<Options>("drumgrid") catch e { return cli.report(e) }
-  run(options.command) catch failure {
+  run() catch failure {
     match failure {
       :bad_input(message) => report(2, message)
       :lost_output(message) => report(3, "the output is incomplete: {message}")

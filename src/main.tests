@@ -30,6 +30,19 @@ test "hits lists every hit in order" with scenarios {
   })
 }
 
+test "help is printed on standard output" with scenarios {
+  with_tool(() => {
+    expect run_command(each("hits --help", "help hits")) == CommandResult {
+      stdout: """
+        usage: drumgrid hits SONG
+        list a song's or a chart's hits as: bar, time, instrument, mark
+          -h, --help
+
+        """,
+    }
+  })
+}
+
 test "a song that can't be read is refused" with scenarios {
   with_tool(() => {
     expect run_command("hits gone") == refusal("gone: no such file or folder")
