@@ -1,16 +1,14 @@
 # Notes
 
 ## Open questions about the spec
-- How should a named chart show a kept hit and a fill's hit that fall together? The ticket doesn't
-  say. Drawing each block by itself would break rules 3 and 4, since both hits could get the same
-  hand, or be impossible only together. So I judge them together, and add comments where the rows
-  can't say it all. The last five rules below have the details.
+None.
 
 ## Rules that must always hold
 1. A hit falls at exactly the fraction of the bar where I typed it. Nothing is rounded.
 2. A fill replaces its part of the bar. It changes no hit outside its span, and no hit of an
    instrument that it keeps.
-3. No limb is given two instruments at once, or one that my kit says it can't reach.
+3. No limb is given two instruments at once, in any playing of a fill, or one that my kit says it
+   can't reach.
 4. A moment is flagged just when it's played and there's no way at all to play it. So a named
    chart's exit code is always the plain chart's.
 5. Every chart is accepted as a song, and expanding it gives back precisely the hits that I typed.

@@ -10,8 +10,10 @@ with repeats folded and impossible moments marked.
     printf 'ride |xxx|\nkick |xxxx|\n' | tmp/main chart - --kit examples/rock.kit
 
 The exit code is 0 if all is well, 1 if the chart has an impossible moment, 2 for a mistake in the
-input or the command line, and 3 if output was lost. The whole song is held in memory, at about 50
-bytes for each bar played. If it doesn't fit, the code is 102.
+input or the command line, and 3 if output was lost, even if that's just the help.
+
+The whole song is held in memory. A repeated bar takes about 50 bytes, but each different one takes
+far more: charting 100,000 different bars took 760 MB. If the song doesn't fit, the code is 102.
 
 ## Songs
 
@@ -47,6 +49,9 @@ play cross x3 cross+ending
   anywhere in the song or, for `chart`, if it's in the kit. `hits` has no kit, so it can't notice
   an instrument that has no row of its own. Write marks that spell a name with a space, as in
   `|h h|`, or if the name is one letter, with its time, as in `|x@0|`.
+- **Any other word between two bar lines is read as hits,** with no warning, if it isn't exactly a
+  known instrument's name. So `kick |xx| Snare |xx|` and `kick |xx| then |xx|` are each three bars
+  of kick.
 - **A pattern** is a heading and the rows below it, up to a blank line. Inside it, a line with just
   `then` ends one block of rows and starts the bars that follow. Each block has its own instruments
   and number of bars, and one with no rows is a silent bar. `then` is refused anywhere else.
@@ -219,4 +224,5 @@ Generated songs are compared with an independent model. They have rows of up to 
 hits, patterns of several bars and blocks, fills that may keep instruments, nested groups, labels
 and plain blocks. Their plain and named charts are read by a second reader, which shares no code
 with the program. The hits and bar numbers that it finds are compared with the model's, and the
-limbs and `!` marks with a brute-force search.
+limbs and `!` marks with a brute-force search. That includes which limb is preferred, with kept hits
+counted as strokes.

@@ -1,4 +1,5 @@
 # Reviews
+The four bugs below have been fixed, and the owner has settled all of these questions as built.
 
 ## 2027-01-07, of 395dc1c
 Two small bugs. Neither gives a wrong hit or a wrong exit code for a song that's accepted.
