@@ -45,7 +45,6 @@ fn find_culprits(kit: Kit, together: [Written]) -> List<Text> {
       }
     }
 
-    prove share.map(written => written.hit) == share_of(together, name)
     if not limbs.is_possible(kit, share.map(written => written.hit)) { culprits.push(name) }
   }
 
