@@ -1,11 +1,10 @@
 import ./fraction { Fraction }
+import ./samples { rock_kit }
 import ./songs
-
-const usual = "crash: RH LH\nhihat: RH LH\nride: RH\nsnare: LH RH\ntom: RH LH\nkick: RF\npedal: LF"
 
 // Shows each instant's limbs, in order of their instruments' names.
 fn stickings(rows: Str) -> Text {
-  assign(kits.read(usual), songs.read(rows).bars[0])
+  assign(kits.read(rock_kit), songs.read(rows).bars[0])
     .map(sticking => sticking.map(limbs => limbs.map(limb => "{limb.code}").join("+")) else "!")
     .join(" ")
 }

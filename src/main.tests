@@ -1,5 +1,6 @@
 // These tests run the real main on a simulated machine.
 import server/scenarios { CommandResult, run_command }
+import ./samples { rock_kit }
 
 fn with_tool(scene: fn()) {
   scenarios.run(
@@ -10,7 +11,10 @@ fn with_tool(scene: fn()) {
       ("bad", "tom |x|\nkick |x?|\n"),
       ("kit", "tom: RH\nride: RH\nkick: RF\n"),
     ],
-    scene,
+    () => {
+      scenarios.write_file("rock.kit", rock_kit)
+      scene()
+    },
   )
 }
 
@@ -381,12 +385,8 @@ test "a fill can keep an earlier fill's hits, but can't bring back what that one
   })
 }
 
-const rock_kit =
-  "crash: RH LH\nride: RH\nhihat: RH LH\ntom: RH LH\nsnare: LH RH\nkick: RF\npedal: LF\n"
-
 test "the plain chart folds a kept row with one that was copied" with scenarios {
   with_tool(() => {
-    scenarios.write_file("rock.kit", rock_kit)
     song = """
       pattern a
       hihat |xxxx|
@@ -423,7 +423,6 @@ test "the plain chart folds a kept row with one that was copied" with scenarios 
 test "a named chart lists what a fill keeps, and leaves those rows in their patterns"
     with scenarios {
   with_tool(() => {
-    scenarios.write_file("rock.kit", rock_kit)
     song = """
       pattern verse
       hihat |xxxxxxxx|

@@ -1,4 +1,4 @@
-const rock_kit = "crash: RH LH\nride: RH\nhihat: RH LH\ntom: RH LH\nsnare: LH RH\nkick: RF\n"
+import ./samples { rock_kit }
 
 fn chart_of(song: Str) -> Chart { make(kits.read(rock_kit), song) }
 
