@@ -504,3 +504,83 @@ test "a chart refuses a kept instrument that isn't in the kit, and hits doesn't"
     expect run_command("hits song.drums").exit_code == 0
   })
 }
+
+test "a chart folds a group, and flags a fill's three hands" with scenarios {
+  with_tool(() => {
+    song = """
+      pattern cross
+      ride |xxx|
+      snare |.x.x|
+
+      fill end from 1/2
+      crash |x|
+      tom |x|
+      snare |X|
+
+      play (cross x3 cross+end) x2
+      """
+    expect run_command("chart - --kit rock.kit", input: song) == CommandResult {
+      exit_code: 1,
+      stdout: """
+        # 8 bars, 2 different
+        # ! marks impossible moments in B
+        play (A x3 B) x2
+
+        pattern A  # 6 times, first at bar 1
+          ride  |x               x               x               |  # right hand
+          snare |.           x           .           x           |  # left hand
+
+        pattern B  # 2 times, first at bar 4
+          crash |.                       x                       |
+          ride  |x               x               .               |  # right hand
+          tom   |.                       x                       |
+          snare |.           x           X           .           |  # left hand
+          #                              !
+          # impossible at 1/2: crash (RH LH), snare (LH RH), tom (RH LH)
+
+        """,
+    }
+  })
+}
+
+test "--named draws timed hits and a silent bar in a song with no play line" with scenarios {
+  with_tool(() => {
+    song = """
+      snare |x@0 o@1/97|x@0 o@1/97|
+      kick |xx|x.x.|
+
+      kick |.|
+      """
+    expect run_command("chart - --kit rock.kit --named", input: song) == CommandResult {
+      stdout: """
+        # 3 bars, 2 different
+        play A x2 B
+
+        pattern A  # 2 times, first at bar 1
+          snare |x@0 o@1/97                                      |  # R right hand, L left hand
+          #      L   R
+          kick  |x                       x                       |  # right foot
+
+        pattern B  # bar 3
+
+        """,
+    }
+  })
+}
+
+test "any other mistake comes before an instrument that isn't in the kit" with scenarios {
+  with_tool(() => {
+    scenarios.write_file("song.drums", "pattern a\ngong |x|\n\nplay a b\n")
+    expect run_command("chart song.drums --kit rock.kit{each("", " --named")}")
+      == refusal("song.drums:4: there's no pattern named b")
+  })
+}
+
+test "of the instruments that aren't in the kit, the highest up is named" with scenarios {
+  with_tool(() => {
+    song = "fill spare from 1/2 keep bell\ntom |x|\n\npattern a\ngong |x|\n\nplay a\n"
+    scenarios.write_file("song.drums", song)
+    expect run_command("chart song.drums --kit rock.kit{each("", " --named")}")
+      == refusal("song.drums:1: bell isn't in the kit")
+  })
+}

@@ -435,6 +435,143 @@ test "what's kept of an impossible moment gets limbs that the fill doesn't have"
     """)
 }
 
+test "a fill that's impossible on one groove is flagged, and has limbs for the other" {
+  song = """
+    pattern hats
+    hihat |xx|
+
+    pattern beat
+    hihat |xx|
+    snare |.x|
+
+    fill roll from 1/2 keep hihat snare
+    tom |xx|
+
+    play hats+roll beat+roll
+    """
+  text = """
+    # 2 bars
+    # ! marks impossible moments in roll
+    play hats+roll beat+roll  # bars 1-2
+
+    pattern hats  # bar 1
+      hihat |x                       x                       |  # right hand
+
+    pattern beat  # bar 2
+      hihat |x                       x                       |  # right hand
+      snare |.                       x                       |  # left hand
+
+    fill roll from 1/2 keep hihat snare  # 2 times, first at bar 1
+      tom   |x                       x                       |  # R right hand
+      #                              R
+      #      !
+      # impossible at 1/2: hihat (RH LH), snare (LH RH), tom (RH LH) in beat+roll
+      # limbs at 1/2: hihat (right hand), tom (left hand) in hats+roll
+
+    """
+  expect chart_of(song) == Chart { text, is_playable: false }
+}
+
+test "a pattern's limb is right whether it's played bare or with a fill that keeps it" {
+  song = """
+    pattern a
+    hihat |xx|
+
+    fill bell from 1/2 keep hihat
+    ride |x|
+
+    play a a+bell
+    """
+  text = """
+    # 2 bars
+    play a a+bell  # bars 1-2
+
+    pattern a  # 2 times, first at bar 1
+      hihat |x                       x                       |  # R right hand, L left hand
+      #      R                       L
+
+    fill bell from 1/2 keep hihat  # bar 2
+      ride  |x                                               |  # right hand
+
+    """
+  expect chart_of(song) == Chart { text, is_playable: true }
+}
+
+test "a pattern's earlier bar is flagged, though a fill thins out the same moment of its last" {
+  song = """
+    pattern big
+    ride |.x|.x|
+    tom |.x|.x|
+    snare |xx|xx|
+
+    fill thin from 1/2 keep snare
+    hihat |x|
+
+    play big+thin
+    """
+  text = """
+    # 2 bars
+    # ! marks impossible moments in big
+    play big+thin  # bars 1-2
+
+    pattern big  # bar 1
+      ride  |.                       x                       |
+      tom   |.                       x                       |
+      snare |x                       x                       |  # left hand
+      #                              !
+      # impossible at 1/2: ride (RH), snare (LH RH), tom (RH LH)
+    then
+      ride  |.                       x                       |
+      tom   |.                       x                       |
+      snare |x                       x                       |  # L left hand
+      #      L
+      # limbs at 1/2: hihat (right hand), snare (left hand) in big+thin
+
+    fill thin from 1/2 keep snare  # bar 2
+      hihat |x                                               |  # right hand
+
+    """
+  expect chart_of(song) == Chart { text, is_playable: false }
+}
+
+test "a moment that's always replaced is drawn the same when another fill keeps something" {
+  song = """
+    pattern big
+    ride |.x|
+    tom |.x|
+    snare |xx|
+
+    pattern calm
+    kick |xx|
+
+    fill stop from 1/2
+
+    fill roll from 1/2 keep kick
+    tom |xx|
+
+    play big+stop calm+roll
+    """
+  text = """
+    # 2 bars
+    play big+stop calm+roll  # bars 1-2
+
+    pattern big  # bar 1
+      ride  |.                       x                       |
+      tom   |.                       x                       |
+      snare |x                       x                       |  # left hand
+
+    pattern calm  # bar 2
+      kick  |x                       x                       |  # right foot
+
+    fill stop from 1/2  # bar 1
+
+    fill roll from 1/2 keep kick  # bar 2
+      tom   |x                       x                       |  # right hand
+
+    """
+  expect chart_of(song) == Chart { text, is_playable: true }
+}
+
 test "a fill's fast notes alternate with the hits that it keeps" {
   song = """
     pattern a
