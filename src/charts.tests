@@ -1,3 +1,4 @@
+import ./fraction { Fraction }
 import ./source { Mistake }
 
 fn chart_of(song: Str) -> Text {

@@ -1,10 +1,10 @@
 // Once a fill keeps an instrument, what sounds at one time may be written in several blocks of a
 // named chart, or be just a part of what's written in one. This judges those hits together.
 import ./bars { Bar, Hit, Instant }
-import ./charts { Advice }
 import ./fraction { Fraction }
 import ./kits { Kit, Limb }
 import ./limbs { Sticking, Stroke }
+import ./pages { Advice }
 import ./songs { Cue, Library }
 
 // A hit, with the name of the pattern or the fill where it's written.
@@ -177,7 +177,7 @@ fn comments(mixes: [read Mix], remark: fn(Mix) -> Text?) -> Text {
 fn Mixes.advice(self, kit: Kit, name: Text, time: Fraction, sticking: Sticking) -> Advice {
   here = @at(name, time)
   clashes = comments(here, mix => {
-    if mix.culprits.has(name) { charts.explain_impossible(kit, mix.hits()) } else { none }
+    if mix.culprits.has(name) { pages.explain_impossible(kit, mix.hits()) } else { none }
   })
 
   limb_notes = comments(here, mix => {

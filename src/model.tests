@@ -5,6 +5,7 @@ import ./charts
 import ./generated { Played, Typed, TypedKit, ticks_per_bar }
 import ./kits
 import ./named
+import ./pages { Chart }
 import ./songs
 import ./source { Mistake }
 
@@ -18,9 +19,7 @@ fn read_by_program(text: Str) -> Played {
   Played { bars, order: song.order }
 }
 
-fn chart_of(song: Typed, kit: TypedKit) -> charts.Chart {
-  charts.make(kits.read(kit.text()), song.text())
-}
+fn chart_of(song: Typed, kit: TypedKit) -> Chart { charts.make(kits.read(kit.text()), song.text()) }
 
 test "a song and its chart both have the model's hits" (song: Typed, kit: TypedKit) {
   expect read_by_program(song.text()) == song.played()
@@ -166,7 +165,7 @@ test "the first instrument by name gets the limb that it prefers, if the rest ca
 
 fn with_names(song: Typed) -> Typed { Typed { ..song, is_plain: false } }
 
-fn named_chart_of(song: Typed, kit: TypedKit) -> charts.Chart {
+fn named_chart_of(song: Typed, kit: TypedKit) -> Chart {
   named.make(kits.read(kit.text()), song.text())
 }
 

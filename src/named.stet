@@ -1,10 +1,11 @@
 // Writes the named chart, which keeps the song's own play lines, patterns and fills.
 import ./bars { Bar, Fill, Instant }
-import ./charts { Advice, Chart, Page, Use }
+import ./charts
 import ./fraction { Fraction }
 import ./kits { Kit, Limb }
 import ./limbs
 import ./mixes
+import ./pages { Advice, Chart, Page, Use }
 import ./play
 import ./songs { Cue, Library, Score }
 
@@ -13,7 +14,7 @@ data Uses { patterns: Map<Text, Use> = Map(), fills: Map<Text, Use> = Map() }
 
 fn Uses.new(score: Score) -> Uses {
   var found = Uses {}
-  for number, by_bar in charts.find_uses(score.order, score.cues.size) {
+  for number, by_bar in pages.find_uses(score.order, score.cues.size) {
     cue = score.cues[number]
     length = score.library.patterns[cue.pattern].size
     starts = by_bar.times / length
@@ -110,7 +111,7 @@ fn draw_pattern(
 ) -> Chart {
   claim result.is_playable == every index, bar in bars {
     every instant in bar.instants {
-      (index + 1 < bars.size or charts.has_no_clash(advice, instant.time))
+      (index + 1 < bars.size or pages.has_no_clash(advice, instant.time))
         and if index + 1 < bars.size or heard.has((name, instant.time)) {
           any chosen: List<Limb> { limbs.can_play(kit, instant.hits, chosen) }
         }
@@ -153,7 +154,7 @@ fn draw(kit: Kit, score: Score) -> Chart {
     advice = plan.get(name) else Map()
     drawing = draw_pattern(page, kit, heard, advice, name, library.patterns[name])
     if not drawing.is_playable { flagged.push(name) }
-    blocks.add("\n{charts.heading("pattern {name}", use)}{drawing.text}")
+    blocks.add("\n{pages.heading("pattern {name}", use)}{drawing.text}")
   }
 
   for name, use in used.fills {
@@ -161,10 +162,10 @@ fn draw(kit: Kit, score: Score) -> Chart {
     advice = plan.get(name) else Map()
     drawing = page.draw_bar(kit, fill.span, fill.bar, advice, time => heard.has((name, time)))
     if not drawing.is_playable { flagged.push(name) }
-    blocks.add("\n{charts.heading(fill_title(name, fill), use)}{drawing.text}")
+    blocks.add("\n{pages.heading(fill_title(name, fill), use)}{drawing.text}")
   }
 
-  summary = "# {score.order.size.with_noun("bar", "bars")}\n{charts.list_flagged(flagged)}"
+  summary = "# {score.order.size.with_noun("bar", "bars")}\n{pages.list_flagged(flagged)}"
   Chart {
     text: summary + play.write(score.play_lines, score.sections) + blocks,
     is_playable: flagged.is_empty(),
@@ -186,7 +187,7 @@ pub fn make(kit: Kit, input: [u8]) -> Chart {
   kit.check_instruments(input)
   score = songs.read_score(input) else return charts.make(kit, input)
   chart = draw(kit, score)
-  chart.check_hits(song)
+  charts.check_hits(chart, song)
   if chart.is_playable == song.bars.any(bar => limbs.assign(kit, bar).has(none)) {
     panic("the chart's flags don't agree with the bars that are played")
   }
