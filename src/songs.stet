@@ -152,6 +152,12 @@ fn Library.add(edit self, block: Block) {
   }
 }
 
+// A pattern's last bar, or a fill's only one.
+pub fn Library.last_bar(self, name: Text) -> read Bar {
+  bars = @patterns.get(name) else return @fills[name].bar
+  bars[bars.size - 1]
+}
+
 // A word of a play line, such as `groove` or `groove+roll+crash`.
 pub data Cue { pattern: Text, fills: List<Text> }
 
