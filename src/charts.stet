@@ -1,6 +1,7 @@
 // Writes the chart. A chart is itself a song, and all that it adds is in comments.
 import ./form
 import ./fraction
+import ./judgments
 import ./kits { Kit }
 import ./limbs
 import ./pages { Chart, Page }
@@ -37,7 +38,8 @@ fn draw(kit: Kit, song: Song) -> Chart {
     invariant flagged.is_empty()
       == every done in song.bars[..number] { limbs.can_play_bar(kit, done) }
 
-    drawing = page.draw_bar(kit, fraction.whole_bar, song.bars[number], Map(), _ => true)
+    bar = song.bars[number]
+    drawing = page.draw_bar(fraction.whole_bar, bar, judgments.as_written(kit, bar))
     if not drawing.is_playable { flagged.push(names[number]) }
     patterns.add("\n{pages.heading("pattern {names[number]}", use)}{drawing.text}")
   }

@@ -1,4 +1,3 @@
-import ./fraction { Fraction }
 import ./source { Mistake }
 
 fn chart_of(song: Str) -> Text {
@@ -65,24 +64,6 @@ test "every impossible moment is explained, and every pattern that has one is na
       # impossible at 1/97: crash (RH LH), hihat (RH LH), snare (LH RH)
 
     """
-}
-
-test "an impossible moment that isn't played has no limbs, and isn't flagged" {
-  kit = kits.read("a: RH\nb: RH")
-  bars = songs.read("a |xxx|\nb |.xx|").bars
-  page = Page(kit, bars)
-  rows = """
-      a |x               x               x               |  # right hand
-      b |.               x               x               |
-
-    """
-  expect page.draw_bar(kit, fraction.whole_bar, bars[0], Map(), time => time == Fraction(0, 1))
-    == Chart { text: rows, is_playable: true }
-  expect page.draw_bar(kit, fraction.whole_bar, bars[0], Map(), time => time != Fraction(2, 3))
-    == Chart {
-      text: "{rows}  #                  !\n  # impossible at 1/3: a (RH), b (RH)\n",
-      is_playable: false,
-    }
 }
 
 test "rows line up after a name in wide characters" {

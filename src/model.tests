@@ -317,6 +317,20 @@ test "a named chart judges kept hits rightly where many of them meet" (
   expect named.make(kits.read(kit.text()), chart.text) == chart
 }
 
+// The program takes a shortcut if no fill keeps anything, and this makes it go the long way.
+test "keeping an instrument that's never played only changes a named chart's headings" (
+  typed: Typed,
+  kit: TypedKit,
+  is_crowded: Bool,
+) {
+  song = with_names(if is_crowded { typed.crowded() } else { typed }).keeping_nothing()
+  text = song.text()
+  keeping =
+    text.lines().map(line => "{line}{if line.starts_with("fill ") { " keep z" } else { "" }}")
+  chart = named.make(kits.read("{kit.text()}z: RH"), keeping.join("\n"))
+  expect Chart { ..chart, text: chart.text.replace(" keep z", "") } == named_chart_of(song, kit)
+}
+
 // An instrument that's struck once, in a pattern or one of the three fills that are piled on it.
 // It has a foot or else one or both hands, so that most piles have several clashes.
 type Layer = Int where 0 <= it <= 3

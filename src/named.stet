@@ -1,11 +1,11 @@
 // Writes the named chart, which keeps the song's own play lines, patterns and fills.
 import ./bars { Bar, Fill }
 import ./charts
-import ./fraction { Fraction }
-import ./judge
-import ./kits { Kit, Limb }
+import ./fraction
+import ./judgments { Judge }
+import ./kits { Kit }
 import ./limbs
-import ./pages { Advice, Chart, Page, Use }
+import ./pages { Chart, Page, Use }
 import ./play
 import ./playings { Playings }
 import ./songs { Score }
@@ -28,45 +28,33 @@ fn Uses.new(score: Score) -> Uses {
   found
 }
 
-// The advice is for the last bar.
-fn draw_pattern(
-  page: Page,
-  kit: Kit,
-  playings: Playings,
-  advice: Map<Fraction, Advice>,
-  name: Text,
-  bars: [Bar],
-) -> Chart {
+fn draw_pattern(page: Page, kit: Kit, judge: Judge, name: Text, bars: [Bar]) -> Chart {
   claim result.is_playable == every index, bar in bars {
-    every instant in bar.instants {
-      (index + 1 < bars.size or pages.has_no_clash(advice, instant.time))
-        and if index + 1 < bars.size or playings.is_ever_whole(name, instant.time) {
-          any chosen: List<Limb> { limbs.can_play(kit, instant.hits, chosen) }
-        }
+    if index + 1 < bars.size {
+      limbs.can_play_bar(kit, bar)
+    } else {
+      every instant in bar.instants { not judge.must_flag(kit, name, instant) }
     }
   }
 
   var text = "", is_playable = true
   for index, bar in bars {
     is_last = index == bars.size - 1
-    drawing = if is_last {
-      page.draw_bar(
-        kit,
-        fraction.whole_bar,
-        bar,
-        advice,
-        time => playings.at(name, time).is_ever_whole,
-      )
-    } else {
-      page.draw_bar(kit, fraction.whole_bar, bar, Map(), _ => true)
-    }
-
+    judged = if is_last { judge.last_bar(kit, name, bar) } else { judgments.as_written(kit, bar) }
+    drawing = page.draw_bar(fraction.whole_bar, bar, judged)
     text.add(drawing.text)
     if not is_last { text.add("then\n") }
     if not drawing.is_playable { is_playable = false }
   }
 
   Chart { text, is_playable }
+}
+
+fn draw_fill(page: Page, kit: Kit, judge: Judge, name: Text, fill: Fill) -> Chart {
+  claim result.is_playable
+    == every instant in fill.bar.instants { not judge.must_flag(kit, name, instant) }
+
+  page.draw_bar(fill.span, fill.bar, judge.last_bar(kit, name, fill.bar))
 }
 
 fn fill_title(name: Str, fill: Fill) -> Text {
@@ -78,24 +66,21 @@ fn fill_title(name: Str, fill: Fill) -> Text {
 fn draw(kit: Kit, score: Score) -> Chart {
   library = score.library
   used = Uses(score)
-  playings = Playings(kit, library, score.cues)
-  plan = judge.plan(kit, library, score.cues, playings)
+  names = used.patterns.keys() + used.fills.keys()
+  judge = Judge(kit, library, Playings(kit, library, score.cues), names)
   pattern_bars = used.patterns.keys().flat_map(name => library.patterns[name])
   page = Page(kit, pattern_bars + used.fills.keys().map(name => library.fills[name].bar))
 
   var blocks = "", flagged = List<Text>()
   for name, use in used.patterns {
-    advice = plan.get(name) else Map()
-    drawing = draw_pattern(page, kit, playings, advice, name, library.patterns[name])
+    drawing = draw_pattern(page, kit, judge, name, library.patterns[name])
     if not drawing.is_playable { flagged.push(name) }
     blocks.add("\n{pages.heading("pattern {name}", use)}{drawing.text}")
   }
 
   for name, use in used.fills {
     fill = library.fills[name]
-    advice = plan.get(name) else Map()
-    drawing =
-      page.draw_bar(kit, fill.span, fill.bar, advice, time => playings.at(name, time).is_ever_whole)
+    drawing = draw_fill(page, kit, judge, name, fill)
     if not drawing.is_playable { flagged.push(name) }
     blocks.add("\n{pages.heading(fill_title(name, fill), use)}{drawing.text}")
   }

@@ -150,6 +150,25 @@ test "an impossible moment that a fill always replaces isn't flagged" {
   expect chart_of(song) == Chart { text, is_playable: true }
 }
 
+test "an impossible moment that isn't played has no limbs, and isn't flagged" {
+  kit = kits.read("a: RH\nb: RH")
+  song = "pattern p\na |xxx|\nb |.xx|\nplay p+f\nfill f from "
+  rows = """
+      a |x               x               x               |  # right hand
+      b |.               x               x               |
+
+    """
+  expect make(kit, song + "1/3") == Chart {
+    text: "# 1 bar\nplay p+f  # bar 1\n\npattern p  # bar 1\n{rows}\nfill f from 1/3  # bar 1\n",
+    is_playable: true,
+  }
+
+  top = "# 1 bar\n# ! marks impossible moments in p\nplay p+f  # bar 1\n\npattern p  # bar 1\n"
+  flag = "  #                  !\n  # impossible at 1/3: a (RH), b (RH)\n"
+  expect make(kit, song + "2/3")
+    == Chart { text: "{top}{rows}{flag}\nfill f from 2/3  # bar 1\n", is_playable: false }
+}
+
 test "an impossible moment is flagged where it's written" {
   song = """
     pattern big

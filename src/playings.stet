@@ -56,6 +56,11 @@ pub spec fn Playings.is_ever_whole(self, name: Text, time: Fraction) -> Bool {
   @moments.get((name, time)) is some(playing) and playing.is_ever_whole
 }
 
+pub spec fn Playings.is_blamed(self, name: Text, time: Fraction) -> Bool {
+  @moments.get((name, time)) is some(playing)
+    and any mix in playing.mixes { mix.culprits.has(name) }
+}
+
 // Marks the moments of `bar` that the `later` fills leave whole.
 fn Playings.mark_bar(edit self, library: Library, name: Text, bar: Bar, later: [Text]) {
   claim every other: Text, time: Fraction {
