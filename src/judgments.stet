@@ -1,10 +1,10 @@
 // Decides what a chart shows at each moment: its limbs, whether it's flagged, and its comments.
 import ./bars { Bar, Hit, Instant }
 import ./kits { Kit, Limb }
+import ./libraries { Library }
 import ./limbs { Sticking, Stroke }
 import ./mixes { Mix, Written }
 import ./playings { Playings }
-import ./songs { Library }
 
 pub data Judgment {
   sticking: Sticking,

@@ -2,8 +2,8 @@
 // named chart, or be just a part of what's written in one. A mix has those hits together.
 import ./bars { Hit }
 import ./kits { Kit, Limb }
+import ./libraries { Cue, Library }
 import ./limbs
-import ./songs { Cue, Library }
 
 // A hit, with the name of the pattern or the fill where it's written.
 pub data Written { name: Text, hit: Hit }

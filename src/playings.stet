@@ -3,8 +3,8 @@
 import ./bars { Bar, Instant }
 import ./fraction { Fraction }
 import ./kits { Kit }
+import ./libraries { Cue, Library }
 import ./mixes { Mix, Written }
-import ./songs { Cue, Library }
 
 // How one written moment is played. It's played whole if no fill replaces any of its hits. There's
 // a mix for each cue that plays any of them, in the cues' order, unless `Playings.new` skips those.
