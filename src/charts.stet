@@ -1,64 +1,30 @@
-// Writes the chart. A chart is itself a song, and all that it adds is in comments.
-import ./form
-import ./fraction
-import ./judgments
+// Makes a song's chart, and checks it. A chart is itself a song, and all that it adds is in
+// comments.
 import ./kits { Kit }
 import ./limbs
-import ./pages { Chart, Page }
-import ./songs { Song }
+import ./named
+import ./pages { Chart }
+import ./plain
+import ./songs { Score, Song }
 
-const page_width = 80
+pub type Style = plain | named
 
-// A to Z, then AA, AB and so on.
-fn bar_name(number: Int) -> Text {
-  letter = "{Char('A' + u8(number % 26))}"
-  if number < 26 { letter } else { bar_name(number / 26 - 1) + letter }
-}
-
-fn play_lines(order: [Int], names: [Text]) -> Text {
-  var lines = List<Text>()
-  for word in form.words(form.fold(order), names) {
-    if edit lines.last() is some(line) and line.size + 1 + word.size <= page_width {
-      line.add(" {word}")
-    } else {
-      lines.push("play {word}")
-    }
-  }
-
-  lines.map(line => "{line}\n").join("")
-}
-
-fn draw(kit: Kit, song: Song) -> Chart {
+// A song with no play line has no score, and gets its plain chart in either style.
+fn draw(kit: Kit, song: Song, take score: Score?, style: Style) -> Chart {
+  // For a named chart, this holds because it's checked below.
   claim result.is_playable == every bar in song.bars { limbs.can_play_bar(kit, bar) }
 
-  names = List.filled_by(song.bars.size, bar_name)
-  page = Page(kit, song.bars)
-  var patterns = "", flagged = List<Text>()
-  for number, use in pages.find_uses(song.order, song.bars.size) {
-    invariant flagged.is_empty()
-      == every done in song.bars[..number] { limbs.can_play_bar(kit, done) }
-
-    bar = song.bars[number]
-    drawing = page.draw_bar(fraction.whole_bar, bar, judgments.as_written(kit, bar))
-    if not drawing.is_playable { flagged.push(names[number]) }
-    patterns.add("\n{pages.heading("pattern {names[number]}", use)}{drawing.text}")
+  (:named, some(with_names)) = (style, score) else return plain.draw(kit, song)
+  chart = named.draw(kit, with_names)
+  if chart.is_playable == song.bars.any(bar => limbs.assign(kit, bar).has(none)) {
+    panic("the chart's flags don't agree with the bars that are played")
   }
 
-  summary =
-    "# {song.order.size.with_noun("bar", "bars")}, {song.bars.size.with_commas()} different\n"
-  Chart {
-    text: summary + pages.list_flagged(flagged) + play_lines(song.order, names) + patterns,
-    is_playable: flagged.is_empty(),
-  }
-}
-
-pub fn check_hits(chart: Chart, song: Song) {
-  read_back = songs.read(chart.text) catch _ { panic("the chart can't be read as a song") }
-  if read_back != song { panic("the chart doesn't expand to the song's hits") }
+  chart
 }
 
 // Fails if the song has a mistake, or an instrument that the kit lacks.
-pub fn make(kit: Kit, input: [u8]) -> Chart {
+pub fn make(kit: Kit, input: [u8], style: Style = :plain) -> Chart {
   // This holds because the chart is read back before it's returned.
   claim if succeeds {
     songs.read(result.text) == songs.read(input, kit.reach.keys())
@@ -70,7 +36,8 @@ pub fn make(kit: Kit, input: [u8]) -> Chart {
 
   song = songs.read(input, kit.reach.keys())
   kit.check_instruments(input)
-  chart = draw(kit, song)
-  check_hits(chart, song)
+  chart = draw(kit, song, if style is :named { songs.read_score(input) } else { none }, style)
+  read_back = songs.read(chart.text) catch _ { panic("the chart can't be read as a song") }
+  if read_back != song { panic("the chart doesn't expand to the song's hits") }
   chart
 }

@@ -4,7 +4,6 @@ import io
 import system
 import ./charts
 import ./kits
-import ./named
 import ./songs { Song }
 import ./source { Mistake }
 
@@ -57,12 +56,8 @@ fn print_chart(song_file: cli.FileOrDash, options: ChartOptions) -> Bool {
   }
 
   kit = load(options.kit, kits.read)
-  chart = load(song_file, input => if options.named {
-    named.make(kit, input)
-  } else {
-    charts.make(kit, input)
-  })
-
+  style: charts.Style = if options.named { :named } else { :plain }
+  chart = load(song_file, input => charts.make(kit, input, style))
   print(chart.text)
   chart.is_playable
 }

@@ -4,7 +4,6 @@ import ./by_eye
 import ./charts
 import ./generated { Played, Typed, TypedKit, ticks_per_bar }
 import ./kits
-import ./named
 import ./pages { Chart }
 import ./songs
 import ./source { Mistake }
@@ -166,7 +165,7 @@ test "the first instrument by name gets the limb that it prefers, if the rest ca
 fn with_names(song: Typed) -> Typed { Typed { ..song, is_plain: false } }
 
 fn named_chart_of(song: Typed, kit: TypedKit) -> Chart {
-  named.make(kits.read(kit.text()), song.text())
+  charts.make(kits.read(kit.text()), song.text(), :named)
 }
 
 test "a named chart has the model's hits and the plain chart's verdict, and charts as itself" (
@@ -177,7 +176,7 @@ test "a named chart has the model's hits and the plain chart's verdict, and char
   chart = named_chart_of(song, kit)
   expect read_by_program(chart.text) == song.played()
   expect chart.is_playable == chart_of(song, kit).is_playable
-  expect named.make(kits.read(kit.text()), chart.text) == chart
+  expect charts.make(kits.read(kit.text()), chart.text, :named) == chart
 }
 
 fn heading_of(written: generated.Written) -> Text {
@@ -314,7 +313,7 @@ test "a named chart judges kept hits rightly where many of them meet" (
   expect_right_together(song, kit)
   chart = named_chart_of(song, kit)
   expect read_by_program(chart.text) == song.played()
-  expect named.make(kits.read(kit.text()), chart.text) == chart
+  expect charts.make(kits.read(kit.text()), chart.text, :named) == chart
 }
 
 // The program takes a shortcut if no fill keeps anything, and this makes it go the long way.
@@ -327,7 +326,7 @@ test "keeping an instrument that's never played only changes a named chart's hea
   text = song.text()
   keeping =
     text.lines().map(line => "{line}{if line.starts_with("fill ") { " keep z" } else { "" }}")
-  chart = named.make(kits.read("{kit.text()}z: RH"), keeping.join("\n"))
+  chart = charts.make(kits.read("{kit.text()}z: RH"), keeping.join("\n"), :named)
   expect Chart { ..chart, text: chart.text.replace(" keep z", "") } == named_chart_of(song, kit)
 }
 
@@ -376,7 +375,7 @@ test "each block whose own played hits are impossible is flagged, however many t
     layers.push(played.map(hit => hit.layer).max() else panic("a clash has hits"))
   }
 
-  text = named.make(kits.read(kit), pile_text(pile)).text
+  text = charts.make(kits.read(kit), pile_text(pile), :named).text
   listed = text.lines()[1].strip_prefix("# ! marks impossible moments in ") else ""
   expect listed == layers.map(layer => "b{layer}").join(", ")
   for layer, block in text.split_text("\n\n").list()[1..] {
@@ -541,7 +540,8 @@ test "spaces of any kind at the ends of a song's and a kit's lines don't change 
   endings: [Ending; 7],
 ) {
   pasted_kit = kits.read(with_endings("\n{kit.text()}", endings))
-  expect named.make(pasted_kit, with_endings(song.text(), endings)) == named_chart_of(song, kit)
+  expect charts.make(pasted_kit, with_endings(song.text(), endings), :named)
+    == named_chart_of(song, kit)
 }
 
 table Gap | text: Str {

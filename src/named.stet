@@ -1,6 +1,5 @@
 // Writes the named chart, which keeps the song's own play lines, patterns and fills.
 import ./bars { Bar, Fill }
-import ./charts
 import ./fraction
 import ./judgments { Judge }
 import ./kits { Kit }
@@ -63,7 +62,7 @@ fn fill_title(name: Str, fill: Fill) -> Text {
   "fill {name} from {fill.span.start}{to}{keep}"
 }
 
-fn draw(kit: Kit, score: Score) -> Chart {
+pub fn draw(kit: Kit, score: Score) -> Chart {
   library = score.library
   used = Uses(score)
   names = used.patterns.keys() + used.fills.keys()
@@ -90,27 +89,4 @@ fn draw(kit: Kit, score: Score) -> Chart {
     text: summary + play.write(score.play_lines, score.sections) + blocks,
     is_playable: flagged.is_empty(),
   }
-}
-
-// Refuses what the plain chart does. A song with no play line has no names, and gets that chart.
-pub fn make(kit: Kit, input: [u8]) -> Chart {
-  // These are the plain chart's claims. They hold because both are checked before it's returned.
-  claim if succeeds {
-    songs.read(result.text) == songs.read(input, kit.reach.keys())
-  }
-
-  claim if succeeds and songs.read(input, kit.reach.keys()) returns song {
-    result.is_playable == every bar in song.bars { limbs.can_play_bar(kit, bar) }
-  }
-
-  song = songs.read(input, kit.reach.keys())
-  kit.check_instruments(input)
-  score = songs.read_score(input) else return charts.make(kit, input)
-  chart = draw(kit, score)
-  charts.check_hits(chart, song)
-  if chart.is_playable == song.bars.any(bar => limbs.assign(kit, bar).has(none)) {
-    panic("the chart's flags don't agree with the bars that are played")
-  }
-
-  chart
 }

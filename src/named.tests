@@ -1,6 +1,8 @@
+import ./charts
+import ./kits
 import ./samples { rock_kit }
 
-fn chart_of(song: Str) -> Chart { make(kits.read(rock_kit), song) }
+fn chart_of(song: Str) -> Chart { charts.make(kits.read(rock_kit), song, :named) }
 
 test "a song is charted in its own names, with its sections" {
   song = """
@@ -158,14 +160,14 @@ test "an impossible moment that isn't played has no limbs, and isn't flagged" {
       b |.               x               x               |
 
     """
-  expect make(kit, song + "1/3") == Chart {
+  expect charts.make(kit, song + "1/3", :named) == Chart {
     text: "# 1 bar\nplay p+f  # bar 1\n\npattern p  # bar 1\n{rows}\nfill f from 1/3  # bar 1\n",
     is_playable: true,
   }
 
   top = "# 1 bar\n# ! marks impossible moments in p\nplay p+f  # bar 1\n\npattern p  # bar 1\n"
   flag = "  #                  !\n  # impossible at 1/3: a (RH), b (RH)\n"
-  expect make(kit, song + "2/3")
+  expect charts.make(kit, song + "2/3", :named)
     == Chart { text: "{top}{rows}{flag}\nfill f from 2/3  # bar 1\n", is_playable: false }
 }
 
@@ -379,7 +381,7 @@ test "a pattern and a fill that are each impossible at the same time are both fl
     fill g from 0 keep ride bell kick block  # bar 1
 
     """
-  expect make(kit, song) == Chart { text, is_playable: false }
+  expect charts.make(kit, song, :named) == Chart { text, is_playable: false }
 }
 
 test "a fill's hits don't get the limb of a hit that it keeps" {
