@@ -5,7 +5,8 @@ import ./limbs
 import ./named
 import ./pages { Chart }
 import ./plain
-import ./songs { Score, Song }
+import ./scores { Score }
+import ./songs { Reading, Song }
 
 pub type Style = plain | named
 
@@ -27,16 +28,15 @@ fn draw(kit: Kit, song: Song, take score: Score?, style: Style) -> Chart {
 pub fn make(kit: Kit, input: [u8], style: Style = :plain) -> Chart {
   // This holds because the chart is read back before it's returned.
   claim if succeeds {
-    songs.read(result.text) == songs.read(input, kit.reach.keys())
+    songs.read(result.text) == songs.read_with_kit(input, kit).song
   }
 
-  claim if succeeds and songs.read(input, kit.reach.keys()) returns song {
-    result.is_playable == every bar in song.bars { limbs.can_play_bar(kit, bar) }
+  claim if succeeds and songs.read_with_kit(input, kit) returns reading {
+    result.is_playable == every bar in reading.song.bars { limbs.can_play_bar(kit, bar) }
   }
 
-  song = songs.read(input, kit.reach.keys())
-  kit.check_instruments(input)
-  chart = draw(kit, song, if style is :named { songs.read_score(input) } else { none }, style)
+  Reading { song, score } = songs.read_with_kit(input, kit)
+  chart = draw(kit, song, score, style)
   read_back = songs.read(chart.text) catch _ { panic("the chart can't be read as a song") }
   if read_back != song { panic("the chart doesn't expand to the song's hits") }
   chart

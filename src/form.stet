@@ -28,6 +28,14 @@ pub fn expand(parts: [Part]) -> List<Int> {
   order
 }
 
+// The same form, with `numbers[n]` in place of each bar `n`.
+pub fn renumber(parts: [Part], numbers: [Int]) -> List<Part> {
+  parts.map(part => match part {
+    :bar(number) => Part.bar(numbers[number])
+    :repeat(body, times) => Part.repeat(renumber(body, numbers), times)
+  })
+}
+
 // Folds the repeat that saves the most, and then what's before it, inside it and after it. The
 // search only suggests a phrase. Its copies are counted here, so the proof doesn't rely on it.
 pub fn fold(order: [Int]) -> List<Part> {

@@ -27,3 +27,8 @@ test "long runs, and many short ones, are folded quickly" {
   expect folded("{run}B{run}C") == "A x20000 B A x20000 C"
   expect fold(List.filled_by(1 << 12, at => at / 2)).size == 1 << 11
 }
+
+test "a renumbered form keeps its repeats" {
+  parts = renumber(fold([0, 1, 1, 0, 1, 1, 2]), [7, 5, 7])
+  expect parts == fold([7, 5, 5, 7, 5, 5]) + [Part.bar(7)]
+}

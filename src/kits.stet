@@ -1,6 +1,5 @@
 // A kit description: which limbs can reach each instrument.
-import ./songs
-import ./source { Line }
+import ./source { Line, Mention, Mistake }
 
 // A kit names a limb by its code, and a chart by its title or its letter.
 pub table Limb | code: Str | title: Str   | letter: Str {
@@ -43,10 +42,9 @@ pub fn read(input: [u8]) -> Kit {
 
 // Refuses a song's first row or heading with an instrument that isn't in the kit. It's likelier to
 // be a slip in typing than an impossible moment.
-pub fn Kit.check_instruments(self, song: [u8]) {
-  for line in source.lines(song) {
-    for instrument in songs.instruments_on(line) {
-      if not @reach.has(instrument) { fail line.mistake("{instrument} isn't in the kit") }
-    }
+pub fn Kit.check_instruments(self, mentions: [Mention]) {
+  missing = mentions.filter(mention => not @reach.has(mention.instrument))
+  if missing.min_by(mention => mention.line) is some(first) {
+    fail Mistake { line: first.line, message: "{first.instrument} isn't in the kit" }
   }
 }

@@ -1,5 +1,3 @@
-import ./source { Mistake }
-
 test "a kit keeps the order of its instruments and their limbs" {
   kit = read("# mine\nsnare: LH RH\n\nkick :RF LF  # double pedal\n")
   expect kit.reach.keys() == ["snare", "kick"]
@@ -18,16 +16,4 @@ table Wrong | text: Str     | message: Str {
 test "a wrong kit is refused with its line" {
   wrong = each(Wrong.all)
   expect read("snare: LH\n{wrong.text}") fails Mistake { line: 2, message: wrong.message }
-}
-
-test "the first instrument that the kit lacks is refused, whether it's kept or has a row" {
-  kit = read("kick: RF\nfill: RH")
-  expect kit.check_instruments("fill f from 0 to 1/2 keep kick gong bell\ntom |x|") fails Mistake {
-    line: 1,
-    message: "gong isn't in the kit",
-  }
-
-  expect kit.check_instruments(
-    "pattern keep\nfill |x|\ntom |x|\nfill f from 0 keep gong"
-  ) fails Mistake { line: 3, message: "tom isn't in the kit" }
 }

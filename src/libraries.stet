@@ -5,10 +5,15 @@ import ./fraction
 import ./play
 import ./rows
 import ./sheets { Block }
-import ./source { Line }
+import ./source { Line, Mention }
 
-// What a play line can name.
-pub data Library { patterns: Map<Text, List<Bar>> = Map(), fills: Map<Text, Fill> = Map() }
+// What a play line can name. `kept` has each instrument that a fill keeps, with that heading's
+// line.
+pub data Library {
+  patterns: Map<Text, List<Bar>> = Map(),
+  fills: Map<Text, Fill> = Map(),
+  kept: List<Mention> = [],
+}
 
 pub fn Library.new(blocks: [Block]) -> Library {
   var library = Library {}
@@ -54,6 +59,7 @@ fn Library.add_fill(edit self, line: Line, row_lines: [Line]) {
     }
   }
 
+  for instrument in heading.kept { @kept.push(line.mention(instrument)) }
   @fills[name] = Fill(heading.span, bar, heading.kept)
 }
 

@@ -7,14 +7,15 @@ import ./limbs
 import ./pages { Chart, Page, Use }
 import ./play
 import ./playings { Playings }
-import ./songs { Score }
+import ./scores { Score }
 
 // The patterns and the fills that are played, each in order of first playing.
 data Uses { patterns: Map<Text, Use> = Map(), fills: Map<Text, Use> = Map() }
 
-fn Uses.new(score: Score) -> Uses {
+// `order` has the index of a cue for each bar.
+fn Uses.new(score: Score, order: [Int]) -> Uses {
   var found = Uses {}
-  for number, by_bar in pages.find_uses(score.order, score.cues.size) {
+  for number, by_bar in pages.find_uses(order, score.cues.size) {
     cue = score.cues[number]
     length = score.library.patterns[cue.pattern].size
     starts = by_bar.times / length
@@ -64,7 +65,8 @@ fn fill_title(name: Str, fill: Fill) -> Text {
 
 pub fn draw(kit: Kit, score: Score) -> Chart {
   library = score.library
-  used = Uses(score)
+  order = score.cue_order()
+  used = Uses(score, order)
   names = used.patterns.keys() + used.fills.keys()
   judge = Judge(kit, library, Playings(kit, library, score.cues), names)
   pattern_bars = used.patterns.keys().flat_map(name => library.patterns[name])
@@ -84,7 +86,7 @@ pub fn draw(kit: Kit, score: Score) -> Chart {
     blocks.add("\n{pages.heading(fill_title(name, fill), use)}{drawing.text}")
   }
 
-  summary = "# {score.order.size.with_noun("bar", "bars")}\n{pages.list_flagged(flagged)}"
+  summary = "# {order.size.with_noun("bar", "bars")}\n{pages.list_flagged(flagged)}"
   Chart {
     text: summary + play.write(score.play_lines, score.sections) + blocks,
     is_playable: flagged.is_empty(),

@@ -1,6 +1,6 @@
 // Sorts a song's lines into blocks of rows and play lines, without reading what's in them.
 import ./rows
-import ./source { Line }
+import ./source { Line, Mention }
 
 // Rows that are played together, with the line that names them, less its keyword. A block that
 // follows `then` has more of a pattern's bars, and that pattern's line.
@@ -10,14 +10,14 @@ pub type Heading = unnamed | pattern(Line) | more_of(Line) | fill(Line)
 // A song's lines, sorted by what they're for.
 pub data Sheet { blocks: List<Block> = [], play_lines: List<Line> = [] }
 
-pub fn cut_keyword(line: Line) -> (Str, Line) {
+fn cut_keyword(line: Line) -> (Str, Line) {
   keyword = line.text.words().first() else ""
   (keyword, Line { number: line.number, text: line.text.trim_prefix(keyword).trim() })
 }
 
-pub fn Sheet.new(lines: [Line]) -> Sheet {
+fn Sheet.new(take lines: List<Line>) -> Sheet {
   var sheet = Sheet {}, in_block = false
-  for line in lines {
+  for line in take lines {
     if rows.is_row(line) {
       if not in_block { sheet.blocks.push(Block { heading: :unnamed }) }
       sheet.blocks[sheet.blocks.size - 1].rows.push(line)
@@ -45,4 +45,15 @@ pub fn Sheet.new(lines: [Line]) -> Sheet {
   }
 
   sheet
+}
+
+// A kit's instruments help to notice two rows on one line.
+pub fn read(input: [u8], kit_instruments: [Text]) -> Sheet {
+  lines = source.lines(input)
+  rows.check_none_are_joined(lines, kit_instruments)
+  Sheet(lines)
+}
+
+pub fn row_instruments(blocks: [Block]) -> List<Mention> {
+  blocks.flat_map(block => block.rows.map(row => row.mention(rows.instrument_of(row))))
 }

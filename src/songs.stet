@@ -1,11 +1,9 @@
 // Reads a song's text, and works out which bars are played.
 import ./bars { Bar }
-import ./fill_headings
-import ./form
 import ./fraction
-import ./libraries { Cue, Library }
-import ./play
+import ./kits { Kit }
 import ./rows
+import ./scores { Score }
 import ./sheets { Block, Sheet }
 import ./source { Line }
 
@@ -27,11 +25,13 @@ fn BarNumbers.number(edit self, bar: Bar) -> Int {
   @numbers.get_or_insert(bar, next)
 }
 
-// A row's instrument, or those that a fill's heading keeps.
-pub fn instruments_on(line: Line) -> List<Text> {
-  if rows.is_row(line) { return [rows.instrument_of(line)] }
-  (keyword, rest) = sheets.cut_keyword(line)
-  if keyword == "fill" { fill_headings.read(rest).kept.keys() } else { [] }
+// This moves the bars, since copying them would double the memory that they take.
+fn BarNumbers.into_bars(take self) -> List<Bar> {
+  claim result == (old @numbers).keys()
+
+  var bars = List<Bar>()
+  for (bar, _) in take @numbers.into_list() { bars.push(bar) }
+  bars
 }
 
 fn play_in_order(blocks: [Block]) -> Song {
@@ -44,64 +44,44 @@ fn play_in_order(blocks: [Block]) -> Song {
     for bar in rows.read_block(block.rows, fraction.whole_bar) { order.push(played.number(bar)) }
   }
 
-  Song { bars: played.numbers.keys(), order }
+  Song { bars: played.into_bars(), order }
 }
 
-fn play_by_name(sheet: Sheet) -> Song {
-  library = Library(sheet.blocks)
+fn play_by_name(score: Score) -> Song {
   var played = BarNumbers {}
-  order = play.read(
-    sheet.play_lines,
-    (line, word) => library.bars_of(library.read_cue(line, word)).map(bar => played.number(bar)),
-  )
-
-  Song { bars: played.numbers.keys(), order: form.expand(order.parts) }
+  numbers = score.cues.flat_map(cue => score.library.bars_of(cue).map(bar => played.number(bar)))
+  Song { bars: played.into_bars(), order: score.in_playing_order(numbers) }
 }
+
+// What a song plays, and how it was written. One with no play line has no names, and so no score.
+pub data Reading { song: Song, score: Score? }
 
 // A song is either plain blocks of rows, or named patterns and play lines. A mixture is refused, so
-// that a stray blank line can't cut rows off from their pattern unnoticed. A kit's instruments
-// help to notice two rows on one line.
-pub fn read(input: [u8], kit_instruments: [Text] = []) -> Song {
-  lines = source.lines(input)
-  rows.check_none_are_joined(lines, kit_instruments)
-  sheet = Sheet(lines)
-  if sheet.play_lines.is_empty() { play_in_order(sheet.blocks) } else { play_by_name(sheet) }
+// that a stray blank line can't cut rows off from their pattern unnoticed.
+fn Reading.new(blocks: [Block], take play_lines: List<Line>) -> Reading {
+  if play_lines.is_empty() { return Reading { song: play_in_order(blocks), score: none } }
+  score = Score(blocks, play_lines)
+  Reading { song: play_by_name(score), score }
+}
+
+pub fn read(input: [u8]) -> Song {
+  Sheet { blocks, play_lines } = sheets.read(input, [])
+  Reading(blocks, play_lines).song
+}
+
+// The kit's instruments help to notice two rows on one line. An instrument that it lacks is only
+// refused if the song has no other mistake.
+pub fn read_with_kit(input: [u8], kit: Kit) -> Reading {
+  Sheet { blocks, play_lines } = sheets.read(input, kit.reach.keys())
+  reading = Reading(blocks, play_lines)
+  kit.check_instruments(sheets.row_instruments(blocks) + (reading.score?.library.kept else []))
+  reading
 }
 
 // A song that's accepted with a kit isn't refused without one, and has the same hits.
-pub proof fn kit_changes_no_hit(input: [u8], kit_instruments: [Text]) {
-  claim if read(input, kit_instruments) returns _ { not read(input) fails _ }
-  claim if read(input, kit_instruments) returns song and read(input) returns same { same == song }
-}
-
-// A song in its writer's own names. `cues` has each different cue once, in the order that they're
-// first played, and `order` has an index into it for each bar that's played.
-pub data Score {
-  library: Library,
-  play_lines: List<Line>,
-  sections: List<play.Section>,
-  cues: List<Cue>,
-  order: List<Int>,
-}
-
-// Reads a song that `read` has accepted. One with no play line has no names, and so no score.
-pub fn read_score(input: [u8]) -> Score? {
-  Sheet { blocks, play_lines } = Sheet(source.lines(input))
-  if play_lines.is_empty() { return none }
-
-  library = Library(blocks)
-  var numbers = Map<Cue, Int>()
-  order = play.read(play_lines, (line, word) => {
-    cue = library.read_cue(line, word)
-    next = numbers.size
-    List.filled(library.patterns[cue.pattern].size, numbers.get_or_insert(cue, next))
-  })
-
-  Score {
-    library,
-    play_lines,
-    sections: order.sections,
-    cues: numbers.keys(),
-    order: form.expand(order.parts),
+pub proof fn kit_changes_no_hit(input: [u8], kit: Kit) {
+  claim if read_with_kit(input, kit) returns _ { not read(input) fails _ }
+  claim if read_with_kit(input, kit) returns reading and read(input) returns same {
+    same == reading.song
   }
 }

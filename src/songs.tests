@@ -1,3 +1,4 @@
+import ./libraries { Cue }
 import ./source { Mistake }
 
 test "blocks are played one after another, and equal bars share a number" {
@@ -138,6 +139,10 @@ test "a label is one name at the start of its line, with a colon straight after 
   expect read("pattern a\nplay {words}") fails Mistake { line: 2, .. }
 }
 
+fn read_score(song: Str) -> Score? {
+  read_with_kit(song, kits.read("hh: RH\nsn: LH\ntom: RH")).score
+}
+
 test "a score has the cue for each bar, even where two cues have the same hits" {
   score = read_score(with_fills + "(long+stop + roll groove) x2\nplay B: long+roll")
     else panic("the song has a play line")
@@ -147,11 +152,20 @@ test "a score has the cue for each bar, even where two cues have the same hits" 
     Cue { pattern: "long", fills: ["roll"] },
   ]
 
-  expect score.order == [0, 0, 1, 0, 0, 1, 2, 2]
+  expect score.cue_order() == [0, 0, 1, 0, 0, 1, 2, 2]
   expect score.sections.map(section => (section.first, section.last)) == [(1, 6), (7, 8)]
 }
 
 test "a song with no play line has no score" { expect read_score(each("", "sn |x|")) is none }
+
+test "the first instrument that the kit lacks is refused, whether it's kept or has a row" {
+  kit = kits.read("kick: RF\nfill: RH")
+  kept_first = "fill f from 0 to 1/2 keep kick gong bell\ntom |x|\npattern a\nplay a"
+  expect read_with_kit(kept_first, kit) fails Mistake { line: 1, message: "gong isn't in the kit" }
+
+  row_first = "pattern keep\nfill |x|\ntom |x|\nfill f from 0 keep gong\nplay keep"
+  expect read_with_kit(row_first, kit) fails Mistake { line: 3, message: "tom isn't in the kit" }
+}
 
 table Wrong | text: Str                              | line: Int       | message: Str {
   stray     | "hh |x|\n\nsn x.x."                    | 3               | "expected pattern, fill, play or a row such as snare |. x . x|"

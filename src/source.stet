@@ -9,6 +9,13 @@ pub data Line { number: Int, text: Text }
 
 pub fn Line.mistake(self, message: Str) -> Mistake { Mistake { line: @number, message } }
 
+// An instrument, and a line of a song that names it.
+pub data Mention { line: Int, instrument: Text }
+
+pub fn Line.mention(self, take instrument: Text) -> Mention {
+  Mention { line: @number, instrument }
+}
+
 // An editor may show a new line after any of these. Rows that they split would pass for one long
 // row, a row that follows a comment would be lost in it, and one at either end of a row would hide
 // a blank line.
