@@ -125,6 +125,7 @@ pub fn Fill.replaces(self, hit: Hit) -> Bool {
   @span.has(hit.time) and not @kept.has(hit.instrument)
 }
 
+// This suits any fill, but lines up all of the bar's hits again.
 fn Bar.merged_with(self, fill: Fill) -> Bar {
   claim every hit: Hit {
     result.has(hit) == (fill.bar.has(hit) or (@has(hit) and not fill.replaces(hit)))
@@ -138,6 +139,20 @@ fn Bar.merged_with(self, fill: Fill) -> Bar {
   Bar(left + added)
 }
 
+// This is only for speed. If nothing is kept, whole instants come and go, so there's no lining up.
+// Without it, `hits` took 1.4 to 1.6 times as long on 120 patterns under each of 120 fills.
+fn Bar.spliced_with(self, fill: Fill) -> Bar {
+  proved require fill.kept.is_empty()
+  claim every hit: Hit {
+    result.has(hit) == (fill.bar.has(hit) or (@has(hit) and not fill.replaces(hit)))
+  }
+
+  earlier = @instants.filter(instant => instant.time.is_before(fill.span.start))
+  later = @instants.filter(instant => not instant.time.is_before(fill.span.end))
+  proof fill_fits_between(earlier, fill, later)
+  Bar { instants: earlier + fill.bar.instants + later }
+}
+
 pub fn Bar.with_fill(self, fill: Fill) -> Bar {
   // There's the fill, what it doesn't replace, and nothing else.
   claim every hit: Hit {
@@ -149,11 +164,5 @@ pub fn Bar.with_fill(self, fill: Fill) -> Bar {
     if not fill.span.has(hit.time) or fill.kept.has(hit.instrument) { result.has(hit) == @has(hit) }
   }
 
-  if not fill.kept.is_empty() { return @merged_with(fill) }
-
-  // Whole instants come and go, so nothing has to be lined up again.
-  earlier = @instants.filter(instant => instant.time.is_before(fill.span.start))
-  later = @instants.filter(instant => not instant.time.is_before(fill.span.end))
-  proof fill_fits_between(earlier, fill, later)
-  Bar { instants: earlier + fill.bar.instants + later }
+  if fill.kept.is_empty() { @spliced_with(fill) } else { @merged_with(fill) }
 }

@@ -74,6 +74,7 @@ proof fn joined_times_rise(first: [Instant], middle: Fraction, second: [Instant]
   claim times_rise(first + second)
 }
 
+// This and the lemma above are just for `Bar.spliced_with`.
 proof fn fill_fits_between(earlier: [Instant], fill: Fill, later: [Instant]) {
   require times_rise(earlier), every instant in earlier { instant.time.is_before(fill.span.start) }
   require times_rise(later), every instant in later { not instant.time.is_before(fill.span.end) }
