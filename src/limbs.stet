@@ -37,13 +37,19 @@ pub data Stroke { time: Fraction, limb: Limb }
 // When each limb that has only just struck did so.
 type Recent = Map<Limb, Fraction>
 
+// Limbs that haven't just struck all count as having rested equally long.
+fn has_rested_longer(limb: Limb, other: Limb, recent: Recent) -> Bool {
+  other_struck = recent.get(other) else return false
+  struck = recent.get(limb) else return true
+  struck.is_before(other_struck)
+}
+
 // The limb that has rested longest comes first, so that fast notes alternate. Otherwise the kit's
 // order stands. No limb is left out, so this never decides whether a moment can be played.
 fn by_preference(able: [Limb], recent: Recent) -> List<Limb> {
-  able.sorted_by(limb => match recent.get(limb) {
-    some(struck) => recent.count((_, other) => other.is_before(struck))
-    none => -1
-  })
+  var limbs = able.list()
+  limbs.sort_with((limb, other) => has_rested_longer(limb, other, recent))
+  limbs
 }
 
 // Tries every way to go on from `chosen`, which has the limbs for the first hits, until one fits.
