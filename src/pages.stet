@@ -35,23 +35,24 @@ pub fn list_flagged(names: [Text]) -> Text {
 }
 
 // What all of a chart's bars have in common: the order of the rows, and the room for their names.
-pub type Page { ranks: Map<Text, Int> = Map(), label_width: Int = 1 }
+pub type Page { ranks: Map<Text, Int> = Map(), name_width: Int = 1 }
 
 pub fn Page.new(kit: Kit, bars: [Bar]) -> Page {
   var page = Page {}
   for rank, instrument in kit.reach.keys() { page.ranks[instrument] = rank }
   for hit in bars.flat_map(bar => bar.hits()) {
-    page.label_width = max(page.label_width, unicode.display_width(hit.instrument))
+    page.name_width = max(page.name_width, unicode.display_width(hit.instrument))
   }
 
   page
 }
 
-fn Page.label(self, text: Str) -> Text { "  {unicode.pad_end(text, @label_width)} " }
+// What's to the left of the steps: an instrument's name, or the `#` of a comment.
+fn Page.margin(self, text: Str) -> Text { "  {unicode.pad_end(text, @name_width)} " }
 
 // A comment whose cells are in the same columns as the steps above it.
 fn Page.underline(self, columns: Grid, cells: [Cell]) -> Text {
-  "{@label("#")} {columns.draw(cells).trim_end()}\n"
+  "{@margin("#")} {columns.draw(cells).trim_end()}\n"
 }
 
 // One instrument's part in a bar. A hit with no limb has no stroke.
@@ -81,7 +82,7 @@ fn Page.rows(self, bar: Bar, judged: [Judgment]) -> List<Row> {
 // Names the row's limb beside it, or if it has several, puts a letter under each hit. So does a row
 // with a gap, so that the hit there doesn't seem to have the row's limb.
 fn Page.draw_row(self, span: Span, columns: Grid, row: Row) -> Text {
-  steps = "{@label(row.instrument)}|{columns.draw(grid.cells(span, row.hits))}|"
+  steps = "{@margin(row.instrument)}|{columns.draw(grid.cells(span, row.hits))}|"
   used = Limb.all.filter(limb => row.strokes.any(stroke => stroke.limb == limb))
   match used {
     [] => "{steps}\n"

@@ -17,13 +17,13 @@ spec fn is_one_part(hits: [Hit], instrument: Str, span: Span) -> Bool {
 pub fn is_row(line: Line) -> Bool { line.text.has('|') }
 
 // What's in front of a row's bars. It may not be a valid name.
-fn label_of(row: Line) -> Str { row.text.cut('|').0.trim() }
+fn typed_name(row: Line) -> Str { row.text.cut('|').0.trim() }
 
-pub fn instrument_of(row: Line) -> Text { row.read_name(label_of(row)) }
+pub fn instrument_of(row: Line) -> Text { row.read_name(typed_name(row)) }
 
 // The text of each bar but the first and the last, with no white space at either end.
 fn inner_bars(row: Line) -> List<Str> {
-  // The first piece is the label, and the last is what follows the closing bar line.
+  // The first piece is the name, and the last is what follows the closing bar line.
   pieces = row.text.split('|').list()
   if pieces.size < 5 { return [] }
   pieces[2..pieces.size - 2].map(bar => unicode.trim(bar))
@@ -31,7 +31,7 @@ fn inner_bars(row: Line) -> List<Str> {
 
 // The name is in the kit, or has a row anywhere in the song.
 spec fn is_known(name: Str, lines: [Line], kit_instruments: [Text]) -> Bool {
-  kit_instruments.has(name) or any line in lines { is_row(line) and label_of(line) == name }
+  kit_instruments.has(name) or any line in lines { is_row(line) and typed_name(line) == name }
 }
 
 // When a line break is lost, as in `kick |x.x.| snare |.x.x|`, the second row's name lands between
@@ -49,7 +49,7 @@ pub fn check_none_are_joined(lines: [Line], kit_instruments: [Text]) {
       known.has(name) == is_known(name, lines[..at], kit_instruments)
     }
 
-    if is_row(line) { known.add(label_of(line)) }
+    if is_row(line) { known.add(typed_name(line)) }
   }
 
   for line in lines {
