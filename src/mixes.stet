@@ -56,8 +56,12 @@ pub type Layers = List<List<Written>>
 pub fn layers_of(library: Library, cue: Cue) -> Layers {
   names = [cue.pattern] + cue.fills
   List.filled_by(names.size, at => {
-    hits = library.last_bar(names[at]).hits().filter(hit => library.leaves(cue.fills[at..], [hit]))
-    hits.map(hit => Written { name: names[at], hit })
+    var left = List<Written>()
+    for hit in take library.last_bar(names[at]).hits() {
+      if library.leaves(cue.fills[at..], [hit]) { left.push(Written { name: names[at], hit }) }
+    }
+
+    left
   })
 }
 

@@ -98,12 +98,22 @@ fn Playings.mark_cue(edit self, library: Library, cue: Cue) {
 
 // Lists the mix under each moment that has a hit in it.
 fn Playings.add_mix(edit self, mix: Frozen<Mix>) {
-  for name in Set.of(mix.written.map(written => written.name)) {
+  claim every name: Text, time: Fraction {
+    @is_ever_whole(name, time) == (old self).is_ever_whole(name, time)
+  }
+
+  for name in Set.of(mix.written.map(written => written.name[..])) {
     @moments.get_or_insert((name, mix.written[0].hit.time), Playing {}).mixes.push(mix)
   }
 }
 
-fn Playings.add_kept(edit self, library: Library, cue: Cue, layers: mixes.Layers) {
+// Adds what the cue plays together, and what its fills keep.
+fn Playings.add_mixes(edit self, kit: Kit, library: Library, cue: Cue) {
+  claim every name: Text, time: Fraction {
+    @is_ever_whole(name, time) == (old self).is_ever_whole(name, time)
+  }
+
+  layers = mixes.layers_of(library, cue)
   for at, name in cue.fills {
     span = library.fills[name].span
     edit kept = @kept.get_or_insert(name, Set())
@@ -111,6 +121,8 @@ fn Playings.add_kept(edit self, library: Library, cue: Cue, layers: mixes.Layers
       kept.extend(below.filter(written => span.has(written.hit.time)))
     }
   }
+
+  for mix in take mixes.mixes_of(kit, cue, layers) { @add_mix(Frozen.of(mix)) }
 }
 
 pub fn Playings.new(kit: Kit, library: Library, cues: [Cue]) -> Playings {
@@ -125,11 +137,6 @@ pub fn Playings.new(kit: Kit, library: Library, cues: [Cue]) -> Playings {
   // it would add nothing to the chart.
   if cues.all(cue => cue.fills.all(name => library.fills[name].kept.is_empty())) { return playings }
 
-  for cue in cues {
-    layers = mixes.layers_of(library, cue)
-    playings.add_kept(library, cue, layers)
-    for mix in take mixes.mixes_of(kit, cue, layers) { playings.add_mix(Frozen.of(mix)) }
-  }
-
+  for cue in cues { playings.add_mixes(kit, library, cue) }
   playings
 }
