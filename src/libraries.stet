@@ -119,17 +119,17 @@ pub fn Library.bars_of(self, cue: Cue) -> List<Bar> {
     }
   }
 
-  var bars = @patterns[cue.pattern]
+  bars = @patterns[cue.pattern]
+  first = cue.fills.first() else return bars
   last = bars.size - 1
-  for at, name in cue.fills {
-    invariant if last >= 0 {
-      every hit: Hit {
-        bars[last].has(hit) == @ends_up_played(written[last], cue.fills[..at], hit)
-      }
+  var filled = bars[last].with_fill(@fills[first])  // This saves copying the bar as it's written.
+  for at in 1..cue.fills.size {
+    invariant every hit: Hit {
+      filled.has(hit) == @ends_up_played(written[last], cue.fills[..at], hit)
     }
 
-    bars[last] = bars[last].with_fill(@fills[name])
+    filled = filled.with_fill(@fills[cue.fills[at]])
   }
 
-  bars
+  bars[..last] + [filled]
 }

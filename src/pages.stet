@@ -40,8 +40,10 @@ pub type Page { ranks: Map<Text, Int> = Map(), name_width: Int = 1 }
 pub fn Page.new(kit: Kit, bars: [Bar]) -> Page {
   var page = Page {}
   for rank, instrument in kit.reach.keys() { page.ranks[instrument] = rank }
-  for hit in bars.flat_map(bar => bar.hits()) {
-    page.name_width = max(page.name_width, unicode.display_width(hit.instrument))
+  for bar in bars {
+    for hit in bar.hits() {
+      page.name_width = max(page.name_width, unicode.display_width(hit.instrument))
+    }
   }
 
   page
