@@ -1,6 +1,7 @@
 // Once a fill keeps an instrument, what sounds at one time may be written in several blocks of a
 // named chart, or be just a part of what's written in one. A mix has those hits together.
 import ./bars { Hit }
+import ./fraction { Fraction }
 import ./kits { Kit, Limb }
 import ./libraries { Cue, Library }
 import ./limbs
@@ -65,9 +66,14 @@ pub fn layers_of(library: Library, cue: Cue) -> Layers {
   })
 }
 
-pub fn mixes_of(kit: Kit, cue: Cue, layers: Layers) -> List<Mix> {
+pub fn mixes_of(kit: Kit, cue: Cue, take layers: Layers) -> List<Mix> {
+  var by_time = Map<Fraction, List<Written>>()
+  for layer in take layers {
+    for written in take layer { by_time.get_or_insert(written.hit.time, []).push(written) }
+  }
+
   word = ([cue.pattern] + cue.fills).join("+")
-  layers.flatten().group_by(written => written.hit.time).map((_, together) => Mix {
+  by_time.map((_, together) => Mix {
     cue: word,
     written: together.sorted_by(written => written.hit.instrument[..]),
     culprits: find_culprits(kit, together),
