@@ -1,12 +1,12 @@
 // Compares generated songs with a model that counts whole ticks, and reads their charts by eye, a
 // column at a time. Neither uses the program's fractions, parser or search.
+import ./brute_force { assignments, has_assignment }
 import ./by_eye
 import ./charts
 import ./generated { Played, Typed, TypedKit, ticks_per_bar }
 import ./kits
 import ./pages { Chart }
 import ./songs
-import ./source { Mistake }
 
 fn read_by_program(text: Str) -> Played {
   song = songs.read(text)
@@ -23,11 +23,6 @@ fn chart_of(song: Typed, kit: TypedKit) -> Chart { charts.make(kits.read(kit.tex
 test "a song and its chart both have the model's hits" (song: Typed, kit: TypedKit) {
   expect read_by_program(song.text()) == song.played()
   expect read_by_program(chart_of(song, kit).text) == song.played()
-}
-
-fn has_assignment(needs: [List<Int>], busy: [Int]) -> Bool {
-  first = needs.first() else return true
-  first.any(limb => not busy.has(limb) and has_assignment(needs[1..], busy + [limb]))
 }
 
 fn is_impossible(kit: TypedKit, moment: [by_eye.Hit]) -> Bool {
@@ -330,60 +325,6 @@ test "keeping an instrument that's never played only changes a named chart's hea
   expect Chart { ..chart, text: chart.text.replace(" keep z", "") } == named_chart_of(song, kit)
 }
 
-// An instrument that's struck once, in a pattern or one of the three fills that are piled on it.
-// It has a foot or else one or both hands, so that most piles have several clashes.
-type Layer = Int where 0 <= it <= 3
-data Piled { layer: Layer, reach: Reach, is_replaced: Bool }
-
-table Reach | limbs: List<Int> {
-  right     | [0]
-  either    | [0, 1]
-  foot      | [2]
-}
-
-// A last fill, with no rows, keeps all but the hits that are replaced.
-fn pile_text(pile: [Piled]) -> Text {
-  var text = "", names = List<Text>()
-  for layer in 0..=4 {
-    var kept = " keep spare", rows = ""
-    for number, hit in pile {
-      if hit.layer == layer { rows.add("i{number} |x|\n") }
-      if hit.layer < layer and not (layer == 4 and hit.is_replaced) { kept.add(" i{number}") }
-    }
-
-    text.add(if layer == 0 { "pattern b0\n{rows}" } else { "fill b{layer} from 0{kept}\n{rows}" })
-    names.push("b{layer}")
-  }
-
-  "{text}play {names.join("+")}"
-}
-
-test "each block whose own played hits are impossible is flagged, however many there are" (
-  pile: [Piled; 12],
-) {
-  var kit = "spare: RH\n"
-  for number, hit in pile {
-    kit.add("i{number}: {hit.reach.limbs.map(limb => generated.limb_codes[limb]).join(" ")}\n")
-  }
-
-  played = pile.filter(hit => not hit.is_replaced)
-  var layers = [0, 1, 2, 3].filter(layer => {
-    not has_assignment(played.filter(hit => hit.layer == layer).map(hit => hit.reach.limbs), [])
-  })
-
-  if layers.is_empty() and not has_assignment(played.map(hit => hit.reach.limbs), []) {
-    layers.push(played.map(hit => hit.layer).max() else panic("a clash has hits"))
-  }
-
-  text = charts.make(kits.read(kit), pile_text(pile), :named).text
-  listed = text.lines()[1].strip_prefix("# ! marks impossible moments in ") else ""
-  expect listed == layers.map(layer => "b{layer}").join(", ")
-  for layer, block in text.split_text("\n\n").list()[1..] {
-    expect block.has('!') == layers.has(layer)
-    expect block.count("# impossible at 0: ") == Int(layers.has(layer))
-  }
-}
-
 // The limbs in a named chart's rows, by a hit's block, its bar in that block and its tap.
 type InRows = Map<(Text, Int, generated.Tap), Int>
 
@@ -398,12 +339,6 @@ fn suits(kit: TypedKit, rows: InRows, sound: generated.Sound) -> Bool {
   Set.of(busy).size == busy.size
     and (has_assignment(rest.map(source => kit.limbs(source.tap.1)), busy)
       or not has_assignment(sound.hits.map(source => kit.limbs(source.tap.1)), []))
-}
-
-// Each way to give the hits different limbs, best first.
-fn assignments(needs: [List<Int>], busy: [Int]) -> List<List<Int>> {
-  first = needs.first() else return [busy.list()]
-  first.filter(limb => not busy.has(limb)).flat_map(limb => assignments(needs[1..], busy + [limb]))
 }
 
 // Checks one bar against the rows above it, and adds its limbs to them.
@@ -456,126 +391,5 @@ test "each row of a named chart has the best limbs, given the rows above it and 
   var rows = Map<(Text, Int, generated.Tap), Int>()
   for block in by_eye.read_named(named_chart_of(song, kit).text).blocks {
     for index, bar in block.bars { expect_preferred_below(edit rows, bar, index, kit, sounds) }
-  }
-}
-
-// What's added to the end of a row, or in front of it.
-table Slip         | before: Str | after: Str {
-  bad_step         | ""          | "?|"
-  bad_time         | ""          | "x@2|"
-  no_last_bar_line | ""          | "x"
-  bad_name         | "my "       | ""
-  not_in_kit       | "z"         | ""
-}
-
-test "a slip in any row is refused with that row's line" (
-  song: Typed,
-  kit: TypedKit,
-  slip: Slip,
-  position: u16,
-  has_cr: Bool,
-) {
-  text = song.text()
-  var lines = text.lines().flat_map(line => [Text(line), "  # a comment | with a bar line"])
-  rows = List.filled_by(lines.size / 2, index => 2 * index).filter(index => lines[index].has('|'))
-  at = rows[position % rows.size]
-  lines[at] = slip.before + lines[at] + slip.after
-  expect charts.make(
-    kits.read(kit.text()),
-    lines.join(if has_cr { "\r\n" } else { "\n" }),
-  ) fails Mistake { line: at + 1, .. }
-}
-
-// What the chart command says of these texts: the chart, or the line of a mistake.
-type Answer = charted(Text) | refused(Int)
-
-fn answer(song: Str, kit: Str) -> Answer {
-  chart = charts.make(kits.read(kit), song) catch mistake { return :refused(mistake.line) }
-  :charted(chart.text)
-}
-
-test "a # anywhere in a song or a kit is refused, unless it's set apart from the text before it" (
-  song: Typed,
-  kit: TypedKit,
-  is_in_kit: Bool,
-  position: u16,
-) {
-  text = if is_in_kit { kit.text() } else { song.text() }
-  at = Int(position) % (text.size + 1)
-  (before, after) = (text[..at], text[at..])
-  typed = "{before}#{after}"
-  found = if is_in_kit { answer(song.text(), typed) } else { answer(typed, kit.text()) }
-  if at > 0 and text[at - 1] is not ' ' | '\n' {
-    expect found == :refused(before.count("\n") + 1)
-  } else {
-    erased = "{before}#\n{after.cut('\n').1 else ""}"
-    expect found == if is_in_kit { answer(song.text(), erased) } else { answer(erased, kit.text()) }
-  }
-}
-
-// Unicode's spaces, and a tab.
-const spaces = " \t\u{a0}\u{1680}\u{2000}\u{2001}\u{2002}\u{2003}\u{2004}\u{2005}\u{2006}"
-  + "\u{2007}\u{2008}\u{2009}\u{200a}\u{202f}\u{205f}\u{3000}"
-
-data Ending { spaces: [u8; 2], has_comment: Bool, has_cr: Bool }
-
-// A blank line gets no comment, since it would no longer end a block.
-fn with_endings(text: Str, endings: [Ending]) -> Text {
-  all = spaces.char_list()
-  var typed = ""
-  for index, line in text.lines() {
-    ending = endings[index % endings.size]
-    typed.add(line)
-    for number in ending.spaces { typed.push_char(all[number % all.size]) }
-    if ending.has_comment and not line.is_empty() { typed.add("# note") }
-    typed.add(if ending.has_cr { "\r\n" } else { "\n" })
-  }
-
-  typed
-}
-
-test "spaces of any kind at the ends of a song's and a kit's lines don't change its chart" (
-  song: Typed,
-  kit: TypedKit,
-  endings: [Ending; 7],
-) {
-  pasted_kit = kits.read(with_endings("\n{kit.text()}", endings))
-  expect charts.make(pasted_kit, with_endings(song.text(), endings), :named)
-    == named_chart_of(song, kit)
-}
-
-table Gap | text: Str {
-  nothing | ""
-  spaces  | "  "
-  tab     | "\t"
-  wide    | "\u{a0}\u{3000}"
-}
-
-test "a line break that's lost between any two rows is refused with their line" (
-  song: Typed,
-  kit: TypedKit,
-  position: u16,
-  gap: Gap,
-) {
-  text = song.text()
-  var lines = text.lines().map(line => Text(line))
-  joints = List
-    .filled_by(lines.size - 1, index => index)
-    .filter(index => lines[index].has('|') and lines[index + 1].has('|'))
-  at = joints[position % joints.size]
-  below = lines.remove(at + 1)
-  lines[at].add(gap.text + below)
-  expect charts.make(kits.read(kit.text()), lines.join("\n")) fails Mistake {
-    line: at + 1,
-    message: "{below[..1]} is an instrument, not a bar: each row needs its own line",
-  }
-}
-
-test "a damaged song is refused or charted, and never crashes" (position: u16, byte: u8?) {
-  var text = copy "pattern p\na |xx|X.o|\nb |x@1/7|.|\nfill f from 1/3 to 3/4 # c\nb |xxx|\nplay (p x2 p+f) x3".bytes
-  at = Int(position) % text.size
-  if byte is some(new) { text[at] = new } else { _ = text.remove(at) }
-  _ = charts.make(kits.read("a: RH\nb: RH LH"), text) catch mistake {
-    expect 1 <= mistake.line <= 7
   }
 }
