@@ -131,20 +131,62 @@ fn by_preference(limbs: [Int], tick: Int, last_struck: Map<Int, Int>) -> List<In
   })
 }
 
-fn expect_preferred_limbs(pattern: by_eye.Pattern, kit: TypedKit) {
-  var last_struck = Map<Int, Int>()
-  for moment in pattern.moments().filter(moment => not is_impossible(kit, moment)) {
+// The limbs in a chart's rows, by a hit's block, its bar in that block and its tap.
+type InRows = Map<(Text, Int, generated.Tap), Int>
+
+fn limb_in(rows: InRows, source: generated.Source) -> Int? {
+  rows.get((source.name, source.bar, source.tap))
+}
+
+// No limb has two of the sound's hits, and if it can be played at all, it still can.
+fn suits(kit: TypedKit, rows: InRows, sound: generated.Sound) -> Bool {
+  busy = sound.hits.filter_map(source => limb_in(rows, source))
+  rest = sound.hits.filter(source => limb_in(rows, source) is none)
+  Set.of(busy).size == busy.size
+    and (has_assignment(rest.map(source => kit.limbs(source.tap.1)), busy)
+      or not has_assignment(sound.hits.map(source => kit.limbs(source.tap.1)), []))
+}
+
+// Checks one bar against the rows above it, and adds its limbs to them. With no sounds, the bar
+// stands alone.
+fn expect_preferred_limbs(
+  edit rows: InRows,
+  bar: by_eye.Pattern,
+  index: Int,
+  kit: TypedKit,
+  sounds: [generated.Sound],
+) {
+  // The tick and the limb of each kept hit, and then of the bar's own.
+  var strokes = sounds
+    .flat_map(sound => sound.hits.filter(source => source.kept_by.has(bar.name)))
+    .filter_map(source => limb_in(rows, source).map(limb => (source.tap.0, limb)))
+  own_sounds = sounds
+    .filter(sound => sound.hits.any(source => source.name == bar.name and source.bar == index))
+    .group_by(sound => sound.hits[0].tap.0)
+  for moment in bar.moments() {
     tick = moment[0].tap.0
-    needs = moment.map(hit => by_preference(kit.limbs(hit.tap.1), tick, last_struck))
-    var busy = List<Int>()
-    for index, limbs in needs {
-      limb = limbs.first_where(
-        limb => not busy.has(limb) and has_assignment(needs[index + 1..], busy + [limb])
-      ) else panic("the moment can be played")
-      expect moment[index].limb == limb
-      busy.push(limb)
-      last_struck[limb] = tick
+    together = own_sounds.get(tick) else []
+    is_blamed = not together.is_empty() and bar.flagged_columns.has(moment[0].column)
+    if is_blamed or is_impossible(kit, moment) { continue }
+    var last_struck = Map<Int, Int>()
+    for (struck, limb) in strokes {
+      if (last_struck.get(limb) else -1) < struck < tick { last_struck[limb] = struck }
     }
+
+    var best = List<Int>()
+    needs = moment.map(hit => by_preference(kit.limbs(hit.tap.1), tick, last_struck))
+    for limbs in assignments(needs, []) {
+      for at, hit in moment { rows[(bar.name, index, hit.tap)] = limbs[at] }
+      if together.all(sound => suits(kit, rows, sound)) {
+        best = limbs
+        break
+      }
+
+      for hit in moment { _ = rows.swap_remove((bar.name, index, hit.tap)) }
+    }
+
+    expect moment.filter_map(hit => hit.limb) == best
+    for limb in best { strokes.push((tick, limb)) }
   }
 }
 
@@ -152,8 +194,9 @@ test "the first instrument by name gets the limb that it prefers, if the rest ca
   song: Typed,
   kit: TypedKit,
 ) {
+  var rows = InRows()
   for pattern in by_eye.read(chart_of(song, kit).text).patterns {
-    expect_preferred_limbs(pattern, kit)
+    expect_preferred_limbs(edit rows, pattern, 0, kit, [])
   }
 }
 
@@ -200,6 +243,7 @@ test "a named chart draws each bar as it's written, and flags just what's played
 ) {
   song = with_names(typed).keeping_nothing()
   shown = by_eye.read_named(named_chart_of(song, kit).text)
+  var rows = InRows()
   for number, written in song.written() {
     bars = shown.blocks[number].bars
     expect bars.map(bar => bar.hits().map(hit => hit.tap)) == written.bars
@@ -211,7 +255,7 @@ test "a named chart draws each bar as it's written, and flags just what's played
         .map(moment => moment[0].tap.0)
         .filter(tick => not written.heard.has((index, tick)))
       expect_right_limbs(bar.skipping(unheard), kit, tick => not unheard.has(tick))
-      expect_preferred_limbs(bar, kit)
+      expect_preferred_limbs(edit rows, bar, index, kit, [])
     }
   }
 }
@@ -325,62 +369,6 @@ test "keeping an instrument that's never played only changes a named chart's hea
   expect Chart { ..chart, text: chart.text.replace(" keep z", "") } == named_chart_of(song, kit)
 }
 
-// The limbs in a named chart's rows, by a hit's block, its bar in that block and its tap.
-type InRows = Map<(Text, Int, generated.Tap), Int>
-
-fn limb_in(rows: InRows, source: generated.Source) -> Int? {
-  rows.get((source.name, source.bar, source.tap))
-}
-
-// No limb has two of the sound's hits, and if it can be played at all, it still can.
-fn suits(kit: TypedKit, rows: InRows, sound: generated.Sound) -> Bool {
-  busy = sound.hits.filter_map(source => limb_in(rows, source))
-  rest = sound.hits.filter(source => limb_in(rows, source) is none)
-  Set.of(busy).size == busy.size
-    and (has_assignment(rest.map(source => kit.limbs(source.tap.1)), busy)
-      or not has_assignment(sound.hits.map(source => kit.limbs(source.tap.1)), []))
-}
-
-// Checks one bar against the rows above it, and adds its limbs to them.
-fn expect_preferred_below(
-  edit rows: InRows,
-  bar: by_eye.Pattern,
-  index: Int,
-  kit: TypedKit,
-  sounds: [generated.Sound],
-) {
-  // The tick and the limb of each kept hit, and then of the bar's own.
-  var strokes = sounds
-    .flat_map(sound => sound.hits.filter(source => source.kept_by.has(bar.name)))
-    .filter_map(source => limb_in(rows, source).map(limb => (source.tap.0, limb)))
-  own_sounds = sounds
-    .filter(sound => sound.hits.any(source => source.name == bar.name and source.bar == index))
-    .group_by(sound => sound.hits[0].tap.0)
-  for moment in bar.moments() {
-    if is_impossible(kit, moment) or bar.flagged_columns.has(moment[0].column) { continue }
-    tick = moment[0].tap.0
-    var last_struck = Map<Int, Int>()
-    for (struck, limb) in strokes {
-      if (last_struck.get(limb) else -1) < struck < tick { last_struck[limb] = struck }
-    }
-
-    var best = List<Int>()
-    needs = moment.map(hit => by_preference(kit.limbs(hit.tap.1), tick, last_struck))
-    for limbs in assignments(needs, []) {
-      for at, hit in moment { rows[(bar.name, index, hit.tap)] = limbs[at] }
-      if (own_sounds.get(tick) else []).all(sound => suits(kit, rows, sound)) {
-        best = limbs
-        break
-      }
-
-      for hit in moment { _ = rows.swap_remove((bar.name, index, hit.tap)) }
-    }
-
-    expect moment.filter_map(hit => hit.limb) == best
-    for limb in best { strokes.push((tick, limb)) }
-  }
-}
-
 test "each row of a named chart has the best limbs, given the rows above it and what it keeps" (
   typed: Typed,
   kit: TypedKit,
@@ -388,8 +376,8 @@ test "each row of a named chart has the best limbs, given the rows above it and 
 ) {
   song = if is_crowded { with_names(typed).crowded() } else { with_names(typed) }
   sounds = song.sounds()
-  var rows = Map<(Text, Int, generated.Tap), Int>()
+  var rows = InRows()
   for block in by_eye.read_named(named_chart_of(song, kit).text).blocks {
-    for index, bar in block.bars { expect_preferred_below(edit rows, bar, index, kit, sounds) }
+    for index, bar in block.bars { expect_preferred_limbs(edit rows, bar, index, kit, sounds) }
   }
 }
