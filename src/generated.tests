@@ -267,43 +267,13 @@ pub fn Typed.play_lines(self) -> List<Text> {
 }
 
 // A pattern or a fill as it's written. `starts` has the number of the bar for each time that it's
-// started or put on, and `heard` has the index and the tick of each moment that's ever played,
-// in a song whose fills keep nothing.
-pub data Written {
-  title: Text,
-  bars: List<List<Tap>>,
-  starts: List<Int> = [],
-  heard: Set<(Int, Int)> = Set(),
-}
+// started or put on.
+pub data Written { title: Text, bars: List<List<Tap>>, starts: List<Int> = [] }
 
 fn Fill.written(self, number: Int) -> Written {
   (start, end) = (@from() * ticks_per_twelfth, @to() * ticks_per_twelfth)
   to = if @to() == 12 { "" } else { " to {time_text(end)}" }
   Written { title: "fill f{number} from {time_text(start)}{to}{@keep_text()}", bars: [@taps()] }
-}
-
-// Marks the moments that are heard when a word is played. In the last bar, each twelfth belongs to
-// the last fill that was put on it, or else to the pattern.
-fn Typed.listen(self, word: Word, edit patterns: List<Written>, edit fills: List<Written>) {
-  var owners = List.filled(12, -1)
-  for number in word.fills {
-    for twelfth in @fills[number].from()..@fills[number].to() { owners[twelfth] = number }
-  }
-
-  edit pattern = patterns[word.pattern]
-  for index, bar in pattern.bars {
-    for tap in bar {
-      if index + 1 < pattern.bars.size or owners[tap.0 / ticks_per_twelfth] == -1 {
-        pattern.heard.add((index, tap.0))
-      }
-    }
-  }
-
-  for number, edit fill in fills {
-    for tap in fill.bars[0] {
-      if owners[tap.0 / ticks_per_twelfth] == number { fill.heard.add((0, tap.0)) }
-    }
-  }
 }
 
 // What's played, in the named chart's order.
@@ -312,7 +282,6 @@ pub fn Typed.written(self) -> List<Written> {
   var patterns =
     List.filled_by(3, n => Written { title: "pattern p{n}", bars: @patterns[n].bars() })
   var fills = List.filled_by(3, n => @fills[n].written(n))
-  for word in words { @listen(word, edit patterns, edit fills) }
 
   var bars_played = 0, pattern_order = List<Int>(), fill_order = List<Int>()
   for index in @word_order() {

@@ -243,6 +243,8 @@ test "a named chart draws each bar as it's written, and flags just what's played
 ) {
   song = with_names(typed).keeping_nothing()
   shown = by_eye.read_named(named_chart_of(song, kit).text)
+  sources = song.sounds().flat_map(sound => sound.hits)
+  played = Set.of(sources.map(source => (source.name, source.bar, source.tap.0)))
   var rows = InRows()
   for number, written in song.written() {
     bars = shown.blocks[number].bars
@@ -251,10 +253,10 @@ test "a named chart draws each bar as it's written, and flags just what's played
       expect_lined_up(bar)
       expect_right_rows(bar, kit)
       impossible = bar.moments().filter(moment => is_impossible(kit, moment))
-      unheard = impossible
+      unplayed = impossible
         .map(moment => moment[0].tap.0)
-        .filter(tick => not written.heard.has((index, tick)))
-      expect_right_limbs(bar.skipping(unheard), kit, tick => not unheard.has(tick))
+        .filter(tick => not played.has((bar.name, index, tick)))
+      expect_right_limbs(bar.skipping(unplayed), kit, tick => not unplayed.has(tick))
       expect_preferred_limbs(edit rows, bar, index, kit, [])
     }
   }
