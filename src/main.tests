@@ -22,17 +22,7 @@ fn refusal(message: Str) -> CommandResult {
   CommandResult { exit_code: 2, stderr: "drumgrid: {message}\n" }
 }
 
-test "hits lists every hit in order" with scenarios {
-  with_tool(() => {
-    expect run_command("hits song") == CommandResult {
-      stdout: "1 0 kick X\n1 0 tom x\n1 1/3 tom x\n1 1/2 kick x\n1 2/3 tom x\n3 1/2 tom x\n",
-    }
-
-    expect run_command("hits -", input: "a |.x|") == CommandResult { stdout: "1 1/2 a x\n" }
-    expect run_command("hits -", input: "a |x|x|o|x|")
-      == CommandResult { stdout: "1 0 a x\n2 0 a x\n3 0 a o\n4 0 a x\n" }
-  })
-}
+// The command line and its files
 
 test "help is printed on standard output" with scenarios {
   with_tool(() => {
@@ -55,6 +45,70 @@ test "a song that can't be read is refused" with scenarios {
   })
 }
 
+// Hits, blocks and labels
+
+test "hits lists every hit in order" with scenarios {
+  with_tool(() => {
+    expect run_command("hits song") == CommandResult {
+      stdout: "1 0 kick X\n1 0 tom x\n1 1/3 tom x\n1 1/2 kick x\n1 2/3 tom x\n3 1/2 tom x\n",
+    }
+
+    expect run_command("hits -", input: "a |.x|") == CommandResult { stdout: "1 1/2 a x\n" }
+    expect run_command("hits -", input: "a |x|x|o|x|")
+      == CommandResult { stdout: "1 0 a x\n2 0 a x\n3 0 a o\n4 0 a x\n" }
+  })
+}
+
+test "hits plays the blocks after then, and ignores labels" with scenarios {
+  with_tool(() => {
+    song = """
+      pattern a
+      kick  |x|xx|
+      # a bar's rest
+      then
+      then
+      snare |.x.x|
+
+      fill f from 3/4
+      tom |xx|
+
+      play One: a
+      play Two: a+f
+      """
+    expect run_command("hits -", input: song) == CommandResult {
+      stdout: """
+        1 0 kick x
+        2 0 kick x
+        2 1/2 kick x
+        4 1/4 snare x
+        4 3/4 snare x
+        5 0 kick x
+        6 0 kick x
+        6 1/2 kick x
+        8 1/4 snare x
+        8 3/4 tom x
+        8 7/8 tom x
+
+        """,
+    }
+  })
+}
+
+test "every command refuses a label in a group, and then in a fill" with scenarios {
+  with_tool(() => {
+    command = each("hits song.drums", "chart song.drums -k kit", "chart song.drums -k kit --named")
+    scenarios.write_file("song.drums", "pattern a\nkick |x|\n\nplay One: (a\nplay Two: a) x2\n")
+    expect run_command(command) == refusal("song.drums:5: a label can't be inside a group")
+
+    song = "pattern a\nkick |x|\nthen\nkick |xx|\n\nfill f from 1/2\ntom |xx|\nthen\ntom |x|\n\nplay a+f\n"
+    scenarios.write_file("song.drums", song)
+    expect run_command(command)
+      == refusal("song.drums:8: then can only come inside a pattern, with no blank line above it")
+  })
+}
+
+// Line breaks, comments and spaces
+
 test "a row after a form feed isn't lost or misread" with scenarios {
   with_tool(() => {
     expect run_command("hits -", input: "{each("# verse", "kick |x|")}\u{c}snare |x|\n")
@@ -66,35 +120,6 @@ test "blocks with a bare CR between them aren't played together" with scenarios 
   with_tool(() => {
     expect run_command("hits -", input: "kick |x|\r\r\nsnare |x|\r\n")
       == refusal("-:1: lines have to end with LF or CR LF")
-  })
-}
-
-test "a chart has the same hits as its song" with scenarios {
-  with_tool(() => {
-    chart = run_command("chart song --kit kit")
-    expect chart.exit_code == 0 and chart.stderr == ""
-    expect run_command("hits -", input: chart.stdout) == run_command("hits song")
-  })
-}
-
-test "a chart needs a kit that has the song's instruments" with scenarios {
-  with_tool(() => {
-    expect run_command("chart song").exit_code == 2
-    expect run_command("chart song -k gone") == refusal("gone: no such file or folder")
-    expect run_command("chart song -k -", input: "tom: RH")
-      == refusal("song:2: kick isn't in the kit")
-    expect run_command("chart song -k -", input: "tom:")
-      == refusal("-:1: an instrument needs at least one limb")
-    expect run_command("chart - -k -")
-      == refusal("the song and the kit can't both come from standard input")
-  })
-}
-
-test "an impossible song is still charted, and exits with 1" with scenarios {
-  with_tool(() => {
-    chart = run_command("chart - -k kit", input: "tom |xx|\nride |.x|")
-    expect chart.exit_code == 1 and chart.stderr == ""
-    expect chart.stdout.ends_with("# impossible at 1/2: ride (RH), tom (RH)\n")
   })
 }
 
@@ -177,6 +202,8 @@ test "a zero-width character before a comment isn't a space" with scenarios {
   })
 }
 
+// Two rows on one line
+
 fn joined_rows(place: Str, instrument: Str) -> CommandResult {
   refusal("{place}: {instrument} is an instrument, not a bar: each row needs its own line")
 }
@@ -223,94 +250,7 @@ test "marks that only look like an instrument's name are hits" with scenarios {
   })
 }
 
-test "--named keeps a song's names and labels, and the plain chart doesn't" with scenarios {
-  with_tool(() => {
-    song = "pattern a\nkick |x|\nthen\nkick |xx|\n\nplay One: a\nplay Two: a\n"
-    expect run_command("chart - --kit kit", input: song) == CommandResult {
-      stdout: """
-        # 4 bars, 2 different
-        play (A B) x2
-
-        pattern A  # 2 times, first at bar 1
-          kick |x                                               |  # right foot
-
-        pattern B  # 2 times, first at bar 2
-          kick |x                       x                       |  # right foot
-
-        """,
-    }
-
-    expect run_command("chart - --kit kit --named", input: song) == CommandResult {
-      stdout: """
-        # 4 bars
-        play One: a  # bars 1-2
-        play Two: a  # bars 3-4
-
-        pattern a  # 2 times, first at bar 1
-          kick |x                                               |  # right foot
-        then
-          kick |x                       x                       |  # right foot
-
-        """,
-    }
-  })
-}
-
-test "--named gives the plain chart of a song with no play line" with scenarios {
-  with_tool(() => {
-    song = each("", "kick |x|x|", "tom |x|\nride |x|", "kick |?|", "bell |x|")
-    expect run_command("chart - -k kit --named", input: song)
-      == run_command("chart - -k kit", input: song)
-  })
-}
-
-test "hits plays the blocks after then, and ignores labels" with scenarios {
-  with_tool(() => {
-    song = """
-      pattern a
-      kick  |x|xx|
-      # a bar's rest
-      then
-      then
-      snare |.x.x|
-
-      fill f from 3/4
-      tom |xx|
-
-      play One: a
-      play Two: a+f
-      """
-    expect run_command("hits -", input: song) == CommandResult {
-      stdout: """
-        1 0 kick x
-        2 0 kick x
-        2 1/2 kick x
-        4 1/4 snare x
-        4 3/4 snare x
-        5 0 kick x
-        6 0 kick x
-        6 1/2 kick x
-        8 1/4 snare x
-        8 3/4 tom x
-        8 7/8 tom x
-
-        """,
-    }
-  })
-}
-
-test "every command refuses a label in a group, and then in a fill" with scenarios {
-  with_tool(() => {
-    command = each("hits song.drums", "chart song.drums -k kit", "chart song.drums -k kit --named")
-    scenarios.write_file("song.drums", "pattern a\nkick |x|\n\nplay One: (a\nplay Two: a) x2\n")
-    expect run_command(command) == refusal("song.drums:5: a label can't be inside a group")
-
-    song = "pattern a\nkick |x|\nthen\nkick |xx|\n\nfill f from 1/2\ntom |xx|\nthen\ntom |x|\n\nplay a+f\n"
-    scenarios.write_file("song.drums", song)
-    expect run_command(command)
-      == refusal("song.drums:8: then can only come inside a pattern, with no blank line above it")
-  })
-}
+// Fills that keep instruments
 
 test "a fill keeps an instrument going under any groove" with scenarios {
   with_tool(() => {
@@ -385,6 +325,131 @@ test "a fill can keep an earlier fill's hits, but can't bring back what that one
   })
 }
 
+test "a wrong keep is refused with its heading's line" with scenarios {
+  with_tool(() => {
+    (rest, message) = each(
+      ("\ntom |xx|", "there's no instrument after keep"),
+      (" kick pedal kick\ntom |xx|", "kick is listed twice"),
+      (" kick\ntom |xx|\nkick |..|", "kick can't be kept, since it has a row in this fill"),
+    )
+
+    song = "pattern a\nkick |xxxx|\n\nfill roll from 1/2 keep{rest}\n\nplay a+roll\n"
+    scenarios.write_file("song.drums", song)
+    expect run_command("hits song.drums") == refusal("song.drums:4: {message}")
+  })
+}
+
+// Instruments that aren't in the kit
+
+test "a chart needs a kit that has the song's instruments" with scenarios {
+  with_tool(() => {
+    expect run_command("chart song").exit_code == 2
+    expect run_command("chart song -k gone") == refusal("gone: no such file or folder")
+    expect run_command("chart song -k -", input: "tom: RH")
+      == refusal("song:2: kick isn't in the kit")
+    expect run_command("chart song -k -", input: "tom:")
+      == refusal("-:1: an instrument needs at least one limb")
+    expect run_command("chart - -k -")
+      == refusal("the song and the kit can't both come from standard input")
+  })
+}
+
+test "a chart refuses a kept instrument that isn't in the kit, and hits doesn't" with scenarios {
+  with_tool(() => {
+    scenarios.write_file(
+      "song.drums",
+      """
+        pattern a
+        kick |xxxx|
+
+        fill used from 1/2 keep kick
+        tom |xx|
+
+        fill spare from 1/2 keep kik
+        tom |xx|
+
+        play a+used
+        """,
+    )
+    expect run_command("chart song.drums --kit kit{each("", " --named")}")
+      == refusal("song.drums:7: kik isn't in the kit")
+    expect run_command("hits song.drums").exit_code == 0
+  })
+}
+
+test "of the instruments that aren't in the kit, the highest up is named" with scenarios {
+  with_tool(() => {
+    song = "fill spare from 1/2 keep bell\ntom |x|\n\npattern a\ngong |x|\n\nplay a\n"
+    scenarios.write_file("song.drums", song)
+    expect run_command("chart song.drums --kit rock.kit{each("", " --named")}")
+      == refusal("song.drums:1: bell isn't in the kit")
+  })
+}
+
+test "any other mistake comes before an instrument that isn't in the kit" with scenarios {
+  with_tool(() => {
+    scenarios.write_file("song.drums", "pattern a\ngong |x|\n\nplay a b\n")
+    expect run_command("chart song.drums --kit rock.kit{each("", " --named")}")
+      == refusal("song.drums:4: there's no pattern named b")
+  })
+}
+
+// Plain charts
+
+test "a chart has the same hits as its song" with scenarios {
+  with_tool(() => {
+    chart = run_command("chart song --kit kit")
+    expect chart.exit_code == 0 and chart.stderr == ""
+    expect run_command("hits -", input: chart.stdout) == run_command("hits song")
+  })
+}
+
+test "an impossible song is still charted, and exits with 1" with scenarios {
+  with_tool(() => {
+    chart = run_command("chart - -k kit", input: "tom |xx|\nride |.x|")
+    expect chart.exit_code == 1 and chart.stderr == ""
+    expect chart.stdout.ends_with("# impossible at 1/2: ride (RH), tom (RH)\n")
+  })
+}
+
+test "a chart folds a group, and flags a fill's three hands" with scenarios {
+  with_tool(() => {
+    song = """
+      pattern cross
+      ride |xxx|
+      snare |.x.x|
+
+      fill end from 1/2
+      crash |x|
+      tom |x|
+      snare |X|
+
+      play (cross x3 cross+end) x2
+      """
+    expect run_command("chart - --kit rock.kit", input: song) == CommandResult {
+      exit_code: 1,
+      stdout: """
+        # 8 bars, 2 different
+        # ! marks impossible moments in B
+        play (A x3 B) x2
+
+        pattern A  # 6 times, first at bar 1
+          ride  |x               x               x               |  # right hand
+          snare |.           x           .           x           |  # left hand
+
+        pattern B  # 2 times, first at bar 4
+          crash |.                       x                       |
+          ride  |x               x               .               |  # right hand
+          tom   |.                       x                       |
+          snare |.           x           X           .           |  # left hand
+          #                              !
+          # impossible at 1/2: crash (RH LH), snare (LH RH), tom (RH LH)
+
+        """,
+    }
+  })
+}
+
 test "the plain chart folds a kept row with one that was copied" with scenarios {
   with_tool(() => {
     song = """
@@ -414,6 +479,41 @@ test "the plain chart folds a kept row with one that was copied" with scenarios 
           hihat |x           x           .           .           |  # right hand
           tom   |.     .     .     .     x     x     x     x     |  # right hand
           kick  |x           .           x           x           |  # right foot
+
+        """,
+    }
+  })
+}
+
+// Named charts
+
+test "--named keeps a song's names and labels, and the plain chart doesn't" with scenarios {
+  with_tool(() => {
+    song = "pattern a\nkick |x|\nthen\nkick |xx|\n\nplay One: a\nplay Two: a\n"
+    expect run_command("chart - --kit kit", input: song) == CommandResult {
+      stdout: """
+        # 4 bars, 2 different
+        play (A B) x2
+
+        pattern A  # 2 times, first at bar 1
+          kick |x                                               |  # right foot
+
+        pattern B  # 2 times, first at bar 2
+          kick |x                       x                       |  # right foot
+
+        """,
+    }
+
+    expect run_command("chart - --kit kit --named", input: song) == CommandResult {
+      stdout: """
+        # 4 bars
+        play One: a  # bars 1-2
+        play Two: a  # bars 3-4
+
+        pattern a  # 2 times, first at bar 1
+          kick |x                                               |  # right foot
+        then
+          kick |x                       x                       |  # right foot
 
         """,
     }
@@ -468,78 +568,11 @@ test "a named chart lists what a fill keeps, and leaves those rows in their patt
   })
 }
 
-test "a wrong keep is refused with its heading's line" with scenarios {
+test "--named gives the plain chart of a song with no play line" with scenarios {
   with_tool(() => {
-    (rest, message) = each(
-      ("\ntom |xx|", "there's no instrument after keep"),
-      (" kick pedal kick\ntom |xx|", "kick is listed twice"),
-      (" kick\ntom |xx|\nkick |..|", "kick can't be kept, since it has a row in this fill"),
-    )
-
-    song = "pattern a\nkick |xxxx|\n\nfill roll from 1/2 keep{rest}\n\nplay a+roll\n"
-    scenarios.write_file("song.drums", song)
-    expect run_command("hits song.drums") == refusal("song.drums:4: {message}")
-  })
-}
-
-test "a chart refuses a kept instrument that isn't in the kit, and hits doesn't" with scenarios {
-  with_tool(() => {
-    scenarios.write_file(
-      "song.drums",
-      """
-        pattern a
-        kick |xxxx|
-
-        fill used from 1/2 keep kick
-        tom |xx|
-
-        fill spare from 1/2 keep kik
-        tom |xx|
-
-        play a+used
-        """,
-    )
-    expect run_command("chart song.drums --kit kit{each("", " --named")}")
-      == refusal("song.drums:7: kik isn't in the kit")
-    expect run_command("hits song.drums").exit_code == 0
-  })
-}
-
-test "a chart folds a group, and flags a fill's three hands" with scenarios {
-  with_tool(() => {
-    song = """
-      pattern cross
-      ride |xxx|
-      snare |.x.x|
-
-      fill end from 1/2
-      crash |x|
-      tom |x|
-      snare |X|
-
-      play (cross x3 cross+end) x2
-      """
-    expect run_command("chart - --kit rock.kit", input: song) == CommandResult {
-      exit_code: 1,
-      stdout: """
-        # 8 bars, 2 different
-        # ! marks impossible moments in B
-        play (A x3 B) x2
-
-        pattern A  # 6 times, first at bar 1
-          ride  |x               x               x               |  # right hand
-          snare |.           x           .           x           |  # left hand
-
-        pattern B  # 2 times, first at bar 4
-          crash |.                       x                       |
-          ride  |x               x               .               |  # right hand
-          tom   |.                       x                       |
-          snare |.           x           X           .           |  # left hand
-          #                              !
-          # impossible at 1/2: crash (RH LH), snare (LH RH), tom (RH LH)
-
-        """,
-    }
+    song = each("", "kick |x|x|", "tom |x|\nride |x|", "kick |?|", "bell |x|")
+    expect run_command("chart - -k kit --named", input: song)
+      == run_command("chart - -k kit", input: song)
   })
 }
 
@@ -565,22 +598,5 @@ test "--named draws timed hits and a silent bar in a song with no play line" wit
 
         """,
     }
-  })
-}
-
-test "any other mistake comes before an instrument that isn't in the kit" with scenarios {
-  with_tool(() => {
-    scenarios.write_file("song.drums", "pattern a\ngong |x|\n\nplay a b\n")
-    expect run_command("chart song.drums --kit rock.kit{each("", " --named")}")
-      == refusal("song.drums:4: there's no pattern named b")
-  })
-}
-
-test "of the instruments that aren't in the kit, the highest up is named" with scenarios {
-  with_tool(() => {
-    song = "fill spare from 1/2 keep bell\ntom |x|\n\npattern a\ngong |x|\n\nplay a\n"
-    scenarios.write_file("song.drums", song)
-    expect run_command("chart song.drums --kit rock.kit{each("", " --named")}")
-      == refusal("song.drums:1: bell isn't in the kit")
   })
 }
