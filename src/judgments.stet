@@ -62,6 +62,8 @@ pub type Judge {
 // `names` has the patterns and the fills in the chart's order, which is the order that they choose
 // in. They all choose before any is judged, since a comment has to agree with every block's rows.
 pub fn Judge.new(kit: Kit, library: Library, take playings: Playings, names: [Text]) -> Judge {
+  claim identical(result.playings, old playings)
+
   var judge = Judge { playings }
   for name in names { judge.choose_limbs(kit, name, library.last_bar(name)) }
   judge
@@ -148,9 +150,9 @@ fn Judge.moment(self, kit: Kit, name: Text, instant: Instant, sticking: Sticking
     if sticking is none { explain_limbs(mix.hits(), chosen) } else { none }
   })
 
-  // A `!` shows that a moment has no limbs, but not that it has some where it can be played.
-  is_unassigned = sticking is none and not playing.mixes.is_empty()
-  is_gap = if is_flagged { not limb_notes.is_empty() } else { is_unassigned }
+  // A `!` is enough to show that a row's limb skips a hit, unless a note gives that hit another.
+  is_played_without_limbs = sticking is none and not playing.mixes.is_empty()
+  is_gap = if is_flagged { not limb_notes.is_empty() } else { is_played_without_limbs }
   Judgment { sticking, is_flagged, is_gap, comments: clashes + limb_notes }
 }
 
