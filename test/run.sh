@@ -46,6 +46,24 @@ diff "$examples/song.chart" out
 
 expect_named_chart 1 "$examples/song.drums"
 
+# README.md shows an example's song, this command and all that it prints.
+expect_in_readme() {
+  readme=$(cat "$examples/../README.md")
+  expect_exit "$1" chart "$examples/$2" --kit "$kit" ${3-}
+  command="tmp/main chart examples/$2 --kit examples/rock.kit${3+ $3}"
+  for text in "$(cat "$examples/$2")" "$command" "$(cat out)"; do
+    case $readme in
+      *"$text"*) ;;
+      *) echo "README.md doesn't show: $text"; exit 1 ;;
+    esac
+  done
+}
+
+expect_in_readme 0 beat.drums
+expect_in_readme 1 song.drums
+expect_in_readme 0 verse.drums --named
+expect_in_readme 1 keep.drums --named
+
 expect_exit 2 hits missing
 grep -q 'no such file' err
 

@@ -1,0 +1,2 @@
+hihat |xxxx|xxxx|xxxx|xxx|
+snare |.x.x|.x.x|.x.x|.x.x|
