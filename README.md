@@ -41,7 +41,7 @@ The exit code is 0 if all is well, 1 if the chart has an impossible moment, 2 fo
 input or the command line, and 3 if output was lost, even if that's just the help.
 
 The whole song is held in memory. A repeated bar takes about 50 bytes, but each different one takes
-far more: charting 100,000 different bars took 760 MB. If the song doesn't fit, the code is 102.
+far more: charting 100,000 different bars took 780 MB. If the song doesn't fit, the code is 102.
 
 ## Songs
 
